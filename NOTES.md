@@ -1,0 +1,18 @@
+# Notes
+
+## Open questions about the spec
+- **Can a group hold other groups?** Taken as no. There's one level, and an owner is in one group.
+- **What is sharing compared with?** Taken as giving each group a capacity of its own, so the saving
+  is the sum of the groups' peaks less the shared peak.
+- **What is a moment?** Taken as one accepted gain, release or batch, in the order of the calls.
+- **Does "judged only by its end result" cover refusals as well as peaks?** Taken as yes, so a batch
+  may list a release before the gain that pays for it.
+
+## Rules that must always hold
+1. The breakdown shows what each owner really held at the highest moment, whatever happened since.
+2. The shares at a peak add up exactly to that peak.
+3. A tie keeps the earliest moment.
+4. A batch is judged only by its end result.
+5. Releasing more than an owner holds is refused, and changes nothing.
+6. A group's peak is the most that it ever held, whatever the other groups were doing.
+7. An update stays cheap, however many owners there are and however often the record is broken.
