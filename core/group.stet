@@ -33,9 +33,7 @@ pub fn Group.change(edit self, owner: Str, net: Int, now: When, shared_peak: Ste
   }
 
   claim @total == old @total + net
-  claim @follows(old self, now)
-  claim @keeps_shared_peak(old self, shared_peak)
-  claim @is_older_than(now.step + 1)
+  claim @follows(old self, now, shared_peak)
 
   edit holding = @owners.get_or_insert(owner, Holding())
   holding.set(holding.held + net, now.step, shared_peak, @peak.when.step)
@@ -51,9 +49,16 @@ pub spec fn Group.total_at_shared_peak(self, shared_peak: Step) -> Int {
   @owners.values().sum(holding => holding.at_shared_peak(shared_peak))
 }
 
-// After an update, a higher total is the group's new peak, with what each owner holds now as its
+// What every update does to a group, whether or not it names that group.
+pub spec fn Group.follows(self, before: Group, now: When, shared_peak: Step) -> Bool {
+  @peak_follows(before, now)
+    and @keeps_shared_peak(before, shared_peak)
+    and @is_older_than(now.step + 1)
+}
+
+// A higher total is the group's new peak, with what each owner holds now as its
 // shares. Any other total, even a tie, leaves the peak and its shares as they were.
-pub spec fn Group.follows(self, before: Group, now: When) -> Bool {
+pub spec fn Group.peak_follows(self, before: Group, now: When) -> Bool {
   if @total > before.peak.amount {
     @peak.amount == @total
       and @peak.when == now
@@ -69,4 +74,13 @@ pub spec fn Group.keeps_shared_peak(self, before: Group, shared_peak: Step) -> B
     and every owner: Text {
       @held_at_shared_peak(owner, shared_peak) == before.held_at_shared_peak(owner, shared_peak)
     }
+}
+
+// Why a new record needn't visit anyone: the shares at the latest step are what's held now.
+pub proof fn shares_at_latest_step(members: Group, step: Step) {
+  require members.is_older_than(step + 1)
+  claim members.total_at_shared_peak(step) == members.total
+  claim every owner: Text {
+    members.held_at_shared_peak(owner, step) == members.held(owner)
+  }
 }

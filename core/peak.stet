@@ -3,7 +3,7 @@
 pub type Amount = Int where it >= 0
 
 // Accepted updates are numbered from 1. Step 0 is the start, when nobody holds anything.
-pub type Step = Int where it >= 0
+pub type Step = Size
 
 // When an update happened. The time is the caller's label, and only the step decides the order.
 pub data When { step: Step = 0, time: Moment? = none }

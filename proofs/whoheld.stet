@@ -1,0 +1,49 @@
+// Lemmas that carry what's proved of each group up to the whole tracker.
+
+part of whoheld
+
+// A group that has never been used is the same as an empty one.
+spec fn group_in(groups: Map<Text, Group>, group: Str) -> Group { groups.get(group) else Group() }
+
+proof fn shares_of_a_record_add_up(groups: Map<Text, Group>, step: Step) {
+  require every _, members in groups { members.is_older_than(step + 1) }
+  claim groups.values().sum(members => members.total_at_shared_peak(step))
+    == groups.values().sum(members => members.total)
+
+  prove every members in groups.values() {
+    members.total_at_shared_peak(step) == members.total
+  } by {
+    shares_at_latest_step(members, step)
+  }
+
+  sum_same(groups.values(), members => members.total_at_shared_peak(step), members => members.total)
+}
+
+proof fn follows_if_its_groups_do(before: Tracker, after: Tracker, now: When) {
+  require after.step == before.step + 1 and now.step == after.step
+  require after.peak == before.peak.after(after.total, now)
+  require every group: Text {
+    group_in(after.groups, group)
+      .follows(group_in(before.groups, group), now, before.peak.when.step)
+  }
+
+  claim after.follows(before, now.time)
+
+  prove every group: Text { after.group_peak_follows(before, group, now) } by {
+    prove group_in(after.groups, group)
+      .follows(group_in(before.groups, group), now, before.peak.when.step)
+  }
+
+  prove every group: Text, owner: Text {
+    after.held_at_peak(group, owner)
+      == if after.total > before.peak.amount {
+        after.held(group, owner)
+      } else {
+        before.held_at_peak(group, owner)
+      }
+  } by {
+    prove group_in(after.groups, group)
+      .follows(group_in(before.groups, group), now, before.peak.when.step)
+    shares_at_latest_step(group_in(after.groups, group), after.step)
+  }
+}
