@@ -9,13 +9,16 @@ part proofs/whoheld
 
 must only panic explicitly
 
-import ./core/group { Group, shares_at_latest_step }
+import ./core/batch { Nets, net_in, net_of_all, net_of_owner, sum_of_nets }
+import ./core/group { Group, ends_at_least_empty, shares_at_latest_step }
 import ./core/peak as peaks
+import ./proofs/sums { parts_end_within_whole }
 
 pub type Amount = peaks.Amount
 pub type Step = peaks.Step
 pub type When = peaks.When
 pub type Peak = peaks.Peak
+pub type Change = batch.Change
 
 pub type Tracker {
   groups: Map<Text, Group>,
@@ -23,9 +26,8 @@ pub type Tracker {
   pub readonly peak: Peak,     // The highest that the total has been, and when it first got there.
   pub readonly step: Step,     // How many updates have been accepted.
 }
-  claim @total == @groups.values().sum(members => members.total)
-  claim @peak.amount
-    == @groups.values().sum(members => members.total_at_shared_peak(@peak.when.step))
+  claim @total == sum_of_totals(@groups)
+  claim @peak.amount == sum_of_shares(@groups, @peak.when.step)
   claim @total <= @peak.amount and @peak.when.step <= @step
   claim every _, members in @groups { members.is_older_than(@step + 1) }
 
@@ -104,6 +106,82 @@ fn Tracker.change(edit self, group: Str, owner: Str, net: Int, time: Moment?) {
   proof follows_if_its_groups_do(old self, self, now)
 }
 
+// Makes several changes at one moment, or refuses them all. Only their end result is judged, so an
+// amount can move between owners without setting a false record, and their order doesn't matter.
+pub fn Tracker.apply(edit self, changes: [Change], time: Moment? = none) fails Refusal {
+  claim succeeds == (old self).can_accept(changes)
+  claim if fails { identical(self, old self) }
+  claim if succeeds {
+    @differs_by_batch(old self, changes) and @follows(old self, time)
+  }
+
+  plan = batch.nets_by_group(changes)
+  if @first_shortfall(plan) is some(shortfall) { fail :not_held(shortfall) }
+  proof groups_end_within_total(@groups, plan)
+  total = Amount.of(@total + batch.total_net(changes)) else fail :total_too_large
+
+  @step += 1
+  now = When { step: @step, time }
+  change_groups(edit @groups, plan, now, @peak.when.step)
+  proof shares_of_a_record_add_up(@groups, @step)
+  @total = total
+  @peak = @peak.after(@total, now)
+  proof follows_if_its_groups_do(old self, self, now)
+}
+
+fn change_groups(
+  edit groups: Map<Text, Group>,
+  plan: Map<Text, Nets>,
+  now: When,
+  shared_peak: Step,
+) {
+  proved require shared_peak < now.step
+    and every _, members in groups { members.is_older_than(now.step) }
+  proved require every group, nets in plan { group_in(groups, group).can_accept(nets) }
+  claim every name: Text {
+    is_updated(group_in(groups, name), group_in(old groups, name), plan, name, now, shared_peak)
+  }
+
+  claim every _, members in groups { members.is_older_than(now.step + 1) }
+  claim sum_of_totals(groups) == sum_of_totals(old groups) + sum_of_nets(plan)
+  claim sum_of_shares(groups, shared_peak) == sum_of_shares(old groups, shared_peak)
+
+  for group, nets in plan {
+    invariant every name: Text {
+      if plan.has(name) and not _rest.has(name) {
+        is_updated(group_in(groups, name), group_in(old groups, name), plan, name, now, shared_peak)
+      } else {
+        identical(group_in(groups, name), group_in(old groups, name))
+      }
+    }
+
+    invariant every _, members in groups { members.is_older_than(now.step + 1) }
+    invariant sum_of_totals(groups) + _rest.entry_list().sum(entry => entry.value.values().sum())
+      == sum_of_totals(old groups) + sum_of_nets(plan)
+    invariant sum_of_shares(groups, shared_peak) == sum_of_shares(old groups, shared_peak)
+
+    groups.get_or_insert(group, Group()).change_all(nets, now, shared_peak)
+  }
+}
+
+fn Tracker.first_shortfall(self, plan: Map<Text, Nets>) -> Shortfall? {
+  proved require every group: Text, owner: Text { net_in(plan, group, owner) > i128.min_value() }
+  claim if result is some(Shortfall { group, owner, short_by }) {
+    short_by > 0 and @held(group, owner) + net_in(plan, group, owner) == -short_by
+  } else {
+    every group, nets in plan { group_in(@groups, group).covers(nets) }
+  }
+
+  for group, nets in plan {
+    for owner, net in nets {
+      left = @held(group, owner) + net
+      if left < 0 { return Shortfall { group, owner, short_by: -left } }
+    }
+  }
+
+  none
+}
+
 // What an owner holds now. Here and below, a name that has never been used holds nothing.
 pub fn Tracker.held(self, group: Str, owner: Str) -> Amount {
   @groups.get(group)?.held(owner) else 0
@@ -125,11 +203,33 @@ pub fn Tracker.group_total(self, group: Str) -> Amount { @groups.get(group)?.tot
 // The most that a group has held, which needn't have been when the shared total peaked.
 pub fn Tracker.group_peak(self, group: Str) -> Peak { @groups.get(group)?.peak else Peak {} }
 
+spec fn sum_of_totals(groups: Map<Text, Group>) -> Int {
+  groups.values().sum(members => members.total)
+}
+
+spec fn sum_of_shares(groups: Map<Text, Group>, shared_peak: Step) -> Int {
+  groups.values().sum(members => members.total_at_shared_peak(shared_peak))
+}
+
 // One owner's amount has changed by `net`, and nobody else's has.
 pub spec fn Tracker.differs_by(self, before: Tracker, group: Str, owner: Str, net: Int) -> Bool {
   @total == before.total + net and every any_group: Text, any_owner: Text {
     @held(any_group, any_owner) - before.held(any_group, any_owner)
       == if any_group == group and any_owner == owner { net } else { 0 }
+  }
+}
+
+// At the end of the batch, nobody would hold less than nothing, and the total would fit in an Int.
+pub spec fn Tracker.can_accept(self, changes: [Change]) -> Bool {
+  @total + net_of_all(changes) <= Int.max_value() and every group: Text, owner: Text {
+    @held(group, owner) + net_of_owner(changes, group, owner) >= 0
+  }
+}
+
+// Each owner's amount has changed by its gains less its releases.
+pub spec fn Tracker.differs_by_batch(self, before: Tracker, changes: [Change]) -> Bool {
+  @total == before.total + net_of_all(changes) and every group: Text, owner: Text {
+    @held(group, owner) == before.held(group, owner) + net_of_owner(changes, group, owner)
   }
 }
 

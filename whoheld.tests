@@ -53,3 +53,60 @@ test "the total can reach the largest Int, and no more" {
   expect tracker.gain("jobs", "backup", 1) fails :total_too_large
   expect tracker == before
 }
+
+test "a handover in a batch sets no false record, in the total or in a group" {
+  var tracker = Tracker()
+  tracker.gain("web", "old", 50)
+  tracker.apply([:gain("web", "new", 50), :release("web", "old", 50)])
+  expect tracker.step == 2 and tracker.held("web", "new") == 50
+  expect tracker.peak == Peak { amount: 50, when: When { step: 1 } }
+  expect tracker.group_peak("web") == tracker.peak
+  expect tracker.held_at_peak("web", "old") == 50 and tracker.held_at_peak("web", "new") == 0
+}
+
+test "a batch that sets a record is remembered as it ended" {
+  var tracker = Tracker()
+  tracker.gain("web", "cache", 50)
+  noon = Moment.from_seconds(43_200)
+  tracker.apply([:gain("jobs", "backup", 30), :release("web", "cache", 20)], noon)
+  expect tracker.peak == Peak { amount: 60, when: When { step: 2, time: noon } }
+  expect tracker.held_at_peak("web", "cache") == 30
+  expect tracker.held_at_group_peak("web", "cache") == 50
+}
+
+test "a batch may list a release before the gain that pays for it" {
+  var tracker = Tracker()
+  tracker.apply([:release("web", "cache", 4), :gain("web", "cache", 9)])
+  expect tracker.held("web", "cache") == 5 and tracker.peak.amount == 5
+}
+
+test "one shortfall refuses the whole batch" {
+  var tracker = Tracker()
+  tracker.gain("web", "cache", 5)
+  before = copy tracker
+  expect tracker.apply([
+    :gain("jobs", "backup", 99),
+    :release("web", "cache", 4),
+    :release("web", "cache", 4),
+  ]) fails :not_held(Shortfall { group: "web", owner: "cache", short_by: 3 })
+  expect tracker == before
+}
+
+test "only a batch's end result has to fit in an Int" {
+  most = Int.max_value()
+  gain = Change.gain("web", "cache", most)
+  var tracker = Tracker()
+  expect tracker.apply([gain, gain]) fails :total_too_large
+  expect tracker.apply([gain, :gain("jobs", "backup", 1)]) fails :total_too_large
+  expect tracker == Tracker()
+
+  tracker.apply([gain, gain, :release("web", "cache", most)])
+  tracker.apply([:gain(each("web", "jobs"), "next", most), :release("web", "cache", most)])
+  expect tracker.total == most and tracker.peak == Peak { amount: most, when: When { step: 1 } }
+}
+
+test "an empty batch is a step that changes no amount" {
+  var tracker = Tracker()
+  tracker.apply([])
+  expect tracker.step == 1 and tracker.total == 0 and tracker.peak == Peak {}
+}

@@ -1,5 +1,7 @@
 // A group of owners, with its own total and its own peak.
 
+import ../proofs/sums { parts_end_within_whole }
+import ./batch { Nets }
 import ./holding { Holding }
 import ./peak { Amount, Peak, Step, When }
 
@@ -41,6 +43,48 @@ pub fn Group.change(edit self, owner: Str, net: Int, now: When, shared_peak: Ste
   @peak = @peak.after(@total, now)
 }
 
+// Changes what several owners hold at once, and only then looks for a new peak.
+pub fn Group.change_all(edit self, nets: Nets, now: When, shared_peak: Step) {
+  proved require @is_older_than(now.step) and shared_peak < now.step
+  proved require @can_accept(nets)
+  claim every name: Text {
+    @held(name) == (old self).held(name) + (nets.get(name) else 0)
+  }
+
+  claim @total == old @total + nets.values().sum()
+  claim @follows(old self, now, shared_peak)
+
+  proof parts_end_within_whole(@owners, holding => holding.held, nets, net => net)
+  prove every owner, net in nets { @held(owner) + net <= Int.max_value() }
+  var total = i128(@total)
+  for owner, net in nets {
+    invariant total == @owners.values().sum(holding => holding.held)
+    invariant total + _rest.entry_list().sum(entry => entry.value) == @total + nets.values().sum()
+    invariant every name: Text {
+      holding_in(@owners, name).held
+        == (old self).held(name) + if _rest.has(name) { 0 } else { nets.get(name) else 0 }
+    }
+
+    invariant every _, holding in @owners { holding.changed <= now.step }
+    invariant have_same_shares(@owners, old @owners, shared_peak, @peak.when.step)
+
+    edit holding = @owners.get_or_insert(owner, Holding())
+    holding.set(Amount(holding.held + net), now.step, shared_peak, @peak.when.step)
+    total += net
+  }
+
+  @total = Amount(total)
+  @peak = @peak.after(@total, now)
+}
+
+pub spec fn Group.covers(self, nets: Nets) -> Bool {
+  every owner, net in nets { @held(owner) + net >= 0 }
+}
+
+pub spec fn Group.can_accept(self, nets: Nets) -> Bool {
+  @covers(nets) and @total + nets.values().sum() <= Int.max_value()
+}
+
 pub spec fn Group.is_older_than(self, step: Int) -> Bool {
   @peak.when.step < step and every _, holding in @owners { holding.changed < step }
 }
@@ -76,6 +120,28 @@ pub spec fn Group.keeps_shared_peak(self, before: Group, shared_peak: Step) -> B
     }
 }
 
+spec fn holding_in(owners: Map<Text, Holding>, owner: Str) -> Holding {
+  owners.get(owner) else Holding()
+}
+
+spec fn have_same_shares(
+  a: Map<Text, Holding>,
+  b: Map<Text, Holding>,
+  shared_peak: Step,
+  group_peak: Step,
+) -> Bool {
+  a.values().sum(holding => holding.at_shared_peak(shared_peak))
+      == b.values().sum(holding => holding.at_shared_peak(shared_peak))
+    and a.values().sum(holding => holding.at_group_peak(group_peak))
+      == b.values().sum(holding => holding.at_group_peak(group_peak))
+    and every owner: Text {
+      holding_in(a, owner).at_shared_peak(shared_peak)
+          == holding_in(b, owner).at_shared_peak(shared_peak)
+        and holding_in(a, owner).at_group_peak(group_peak)
+          == holding_in(b, owner).at_group_peak(group_peak)
+    }
+}
+
 // Why a new record needn't visit anyone: the shares at the latest step are what's held now.
 pub proof fn shares_at_latest_step(members: Group, step: Step) {
   require members.is_older_than(step + 1)
@@ -83,4 +149,11 @@ pub proof fn shares_at_latest_step(members: Group, step: Step) {
   claim every owner: Text {
     members.held_at_shared_peak(owner, step) == members.held(owner)
   }
+}
+
+pub proof fn ends_at_least_empty(members: Group, nets: Nets) {
+  require members.covers(nets)
+  claim members.total + nets.values().sum() >= 0
+
+  parts_end_within_whole(members.owners, holding => holding.held, nets, net => net)
 }

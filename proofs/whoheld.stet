@@ -47,3 +47,30 @@ proof fn follows_if_its_groups_do(before: Tracker, after: Tracker, now: When) {
     shares_at_latest_step(group_in(after.groups, group), after.step)
   }
 }
+
+spec fn is_updated(
+  after: Group,
+  before: Group,
+  plan: Map<Text, Nets>,
+  group: Str,
+  now: When,
+  shared_peak: Step,
+) -> Bool {
+  after.follows(before, now, shared_peak) and every owner: Text {
+    after.held(owner) == before.held(owner) + net_in(plan, group, owner)
+  }
+}
+
+proof fn groups_end_within_total(groups: Map<Text, Group>, plan: Map<Text, Nets>) {
+  require every group, nets in plan { group_in(groups, group).covers(nets) }
+
+  spec total = sum_of_totals(groups) + sum_of_nets(plan)
+  claim total >= 0
+  claim every group, nets in plan { group_in(groups, group).total + nets.values().sum() <= total }
+
+  prove every group, nets in plan { group_in(groups, group).total + nets.values().sum() >= 0 } by {
+    ends_at_least_empty(group_in(groups, group), nets)
+  }
+
+  parts_end_within_whole(groups, members => members.total, plan, nets => nets.values().sum())
+}
