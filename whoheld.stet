@@ -10,7 +10,7 @@ part proofs/whoheld
 must only panic explicitly
 
 import ./core/batch { Nets, net_in, net_of_all, net_of_owner, sum_of_nets }
-import ./core/group { Group, ends_at_least_empty, shares_at_latest_step }
+import ./core/group as grouping { Group, ends_at_least_empty, shares_at_latest_step }
 import ./core/peak as peaks
 import ./proofs/sums { parts_end_within_whole }
 
@@ -19,6 +19,7 @@ pub type Step = peaks.Step
 pub type When = peaks.When
 pub type Peak = peaks.Peak
 pub type Change = batch.Change
+pub type Share = grouping.Share
 
 pub type Tracker {
   groups: Map<Text, Group>,
@@ -202,6 +203,55 @@ pub fn Tracker.group_total(self, group: Str) -> Amount { @groups.get(group)?.tot
 
 // The most that a group has held, which needn't have been when the shared total peaked.
 pub fn Tracker.group_peak(self, group: Str) -> Peak { @groups.get(group)?.peak else Peak {} }
+
+// Who held the shared peak, with the largest share first. Owners who held nothing are left out.
+pub fn Tracker.shares_at_peak(self) -> List<Share> {
+  claim result.sum(share => share.amount) == @peak.amount
+  claim every share: Share {
+    result.has(share)
+      == (share.amount > 0 and share.amount == @held_at_peak(share.group, share.owner))
+  }
+
+  var shares = List<Share>()
+  for group, members in @groups {
+    invariant shares.sum(share => share.amount)
+        + _rest.entry_list().sum(entry => entry.value.total_at_shared_peak(@peak.when.step))
+      == @peak.amount
+    invariant every share: Share {
+      shares.has(share)
+        == (not _rest.has(share.group)
+          and share.amount > 0
+          and share.amount == @held_at_peak(share.group, share.owner))
+    }
+
+    shares.append(members.shares_at_shared_peak(group, @peak.when.step))
+  }
+
+  largest_first(shares)
+}
+
+// Who held a group's own peak, listed in the same way.
+pub fn Tracker.shares_at_group_peak(self, group: Str) -> List<Share> {
+  claim result.sum(share => share.amount) == @group_peak(group).amount
+  claim every share: Share {
+    result.has(share)
+      == (share.group == group
+        and share.amount > 0
+        and share.amount == @held_at_group_peak(group, share.owner))
+  }
+
+  members = @groups.get(group) else return []
+  largest_first(members.shares_at_own_peak(group))
+}
+
+// Equal shares go by name, so that a report doesn't depend on the order within a batch.
+fn largest_first(take shares: List<Share>) -> List<Share> {
+  claim result.sum(share => share.amount) == (old shares).sum(share => share.amount)
+  claim every share: Share { result.has(share) == (old shares).has(share) }
+
+  shares.sort_by(share => (-share.amount, share.group[..], share.owner[..]))
+  shares
+}
 
 spec fn sum_of_totals(groups: Map<Text, Group>) -> Int {
   groups.values().sum(members => members.total)

@@ -110,3 +110,21 @@ test "an empty batch is a step that changes no amount" {
   tracker.apply([])
   expect tracker.step == 1 and tracker.total == 0 and tracker.peak == Peak {}
 }
+
+test "a breakdown goes by size and then by name, and leaves out those who held nothing" {
+  var tracker = Tracker()
+  expect tracker.shares_at_peak() == [] and tracker.shares_at_group_peak("web") == []
+
+  tracker.gain("web", "gone", 12)
+  tracker.release("web", "gone", 12)
+  tracker.apply([
+    :gain("web", "b", 2),
+    :gain("web", "a", 2),
+    :gain("jobs", "z", 2),
+    :gain("web", "c", 7),
+  ])
+  tracker.release("web", "c", 7)
+  expect tracker.shares_at_peak().map(share => "{share.group}/{share.owner}={share.amount}")
+    == ["web/c=7", "jobs/z=2", "web/a=2", "web/b=2"]
+  expect tracker.shares_at_group_peak("web") == [Share { group: "web", owner: "gone", amount: 12 }]
+}

@@ -10,6 +10,9 @@ pub type Group { owners: Map<Text, Holding>, pub readonly total: Amount, pub rea
   claim @peak.amount == @owners.values().sum(holding => holding.at_group_peak(@peak.when.step))
   claim @total <= @peak.amount
 
+// What one owner held at a peak.
+pub data Share { group: Text, owner: Text, amount: Amount }
+
 pub fn Group.new() -> Group { Group { owners: Map(), total: 0, peak: Peak {} } }
 
 pub fn Group.held(self, owner: Str) -> Amount {
@@ -24,6 +27,62 @@ pub fn Group.held_at_own_peak(self, owner: Str) -> Amount {
 
 pub fn Group.held_at_shared_peak(self, owner: Str, shared_peak: Step) -> Amount {
   @owners.get(owner)?.at_shared_peak(shared_peak) else 0
+}
+
+// A group doesn't store its own name, so the caller passes the one to put in the shares.
+pub fn Group.shares_at_own_peak(self, group: Str) -> List<Share> {
+  claim result.sum(share => share.amount) == @peak.amount
+  claim every share: Share {
+    result.has(share)
+      == (share.group == group
+        and share.amount > 0
+        and share.amount == @held_at_own_peak(share.owner))
+  }
+
+  @shares(group, holding => holding.at_group_peak(@peak.when.step))
+}
+
+pub fn Group.shares_at_shared_peak(self, group: Str, shared_peak: Step) -> List<Share> {
+  claim result.sum(share => share.amount) == @total_at_shared_peak(shared_peak)
+  claim every share: Share {
+    result.has(share)
+      == (share.group == group
+        and share.amount > 0
+        and share.amount == @held_at_shared_peak(share.owner, shared_peak))
+  }
+
+  @shares(group, holding => holding.at_shared_peak(shared_peak))
+}
+
+fn Group.shares(self, group: Str, amount_of: pure fn(Holding) -> Amount) -> List<Share> {
+  claim result.sum(share => share.amount) == @owners.values().sum(holding => amount_of(holding))
+  claim every share: Share {
+    result.has(share)
+      == (share.group == group
+        and @owners.get(share.owner) is some(found)
+        and share.amount > 0
+        and share.amount == amount_of(found))
+  }
+
+  var shares = List<Share>()
+  for owner, holding in @owners {
+    invariant shares.sum(share => share.amount)
+        + _rest.entry_list().sum(entry => amount_of(entry.value))
+      == @owners.values().sum(each => amount_of(each))
+    invariant every share: Share {
+      shares.has(share)
+        == (share.group == group
+          and not _rest.has(share.owner)
+          and @owners.get(share.owner) is some(found)
+          and share.amount > 0
+          and share.amount == amount_of(found))
+    }
+
+    amount = amount_of(holding)
+    if amount > 0 { shares.push(Share { group, owner, amount }) }
+  }
+
+  shares
 }
 
 // Changes what one owner holds. The caller has checked that the change can be accepted.
