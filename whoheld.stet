@@ -21,6 +21,8 @@ pub type Peak = peaks.Peak
 pub type Change = batch.Change
 pub type Share = grouping.Share
 
+pub data GroupPeak { group: Text, peak: Peak }
+
 pub type Tracker {
   groups: Map<Text, Group>,
   pub readonly total: Amount,  // What all the owners hold now.
@@ -31,6 +33,9 @@ pub type Tracker {
   claim @peak.amount == sum_of_shares(@groups, @peak.when.step)
   claim @total <= @peak.amount and @peak.when.step <= @step
   claim every _, members in @groups { members.is_older_than(@step + 1) }
+  claim every _, members in @groups {
+    members.total_at_shared_peak(@peak.when.step) <= members.peak.amount
+  }
 
 // Why an update was refused. A refused update changes nothing.
 pub type Refusal = not_held(Shortfall) | total_too_large
@@ -125,6 +130,7 @@ pub fn Tracker.apply(edit self, changes: [Change], time: Moment? = none) fails R
   now = When { step: @step, time }
   change_groups(edit @groups, plan, now, @peak.when.step)
   proof shares_of_a_record_add_up(@groups, @step)
+  proof shares_stay_within_group_peaks(old @groups, @groups, now, @peak.when.step)
   @total = total
   @peak = @peak.after(@total, now)
   proof follows_if_its_groups_do(old self, self, now)
@@ -251,6 +257,33 @@ fn largest_first(take shares: List<Share>) -> List<Share> {
 
   shares.sort_by(share => (-share.amount, share.group[..], share.owner[..]))
   shares
+}
+
+// The own peak of each group that has ever held anything, with the highest first.
+pub fn Tracker.group_peaks(self) -> List<GroupPeak> {
+  claim every row: GroupPeak {
+    result.has(row) == (row.peak.amount > 0 and row.peak == @group_peak(row.group))
+  }
+
+  var rows = @groups.map((group, members) => GroupPeak { group, peak: members.peak })
+  rows.retain(row => row.peak.amount > 0)
+  rows.sort_by(row => (-row.peak.amount, row.group[..]))
+  rows
+}
+
+// How much more capacity it would have taken to give each group enough for its own peak. That can
+// be more than an Int holds, even though each peak fits in one.
+pub fn Tracker.saved_by_sharing(self) -> i128 {
+  claim result == @sum_of_group_peaks() - @peak.amount
+  claim result >= 0
+
+  var separate = i128(0)
+  for _, members in @groups { separate += members.peak.amount }
+  separate - @peak.amount
+}
+
+pub spec fn Tracker.sum_of_group_peaks(self) -> Int {
+  @groups.values().sum(members => members.peak.amount)
 }
 
 spec fn sum_of_totals(groups: Map<Text, Group>) -> Int {

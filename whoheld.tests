@@ -128,3 +128,27 @@ test "a breakdown goes by size and then by name, and leaves out those who held n
     == ["web/c=7", "jobs/z=2", "web/a=2", "web/b=2"]
   expect tracker.shares_at_group_peak("web") == [Share { group: "web", owner: "gone", amount: 12 }]
 }
+
+test "sharing saves nothing while the groups peak together, and saves once they take turns" {
+  var tracker = Tracker()
+  expect tracker.saved_by_sharing() == 0
+  tracker.apply([:gain("web", "cache", 30), :gain("jobs", "backup", 50), :gain("idle", "x", 0)])
+  expect tracker.saved_by_sharing() == 0
+
+  tracker.apply([:release("jobs", "backup", 50), :gain("web", "cache", 40)])
+  expect tracker.peak.amount == 80 and tracker.saved_by_sharing() == 40
+  expect tracker.group_peaks() == [
+    GroupPeak { group: "web", peak: Peak { amount: 70, when: When { step: 2 } } },
+    GroupPeak { group: "jobs", peak: Peak { amount: 50, when: When { step: 1 } } },
+  ]
+}
+
+test "the saving can be more than an Int holds" {
+  var tracker = Tracker()
+  for group in ["a", "b", "c"] {
+    tracker.gain(group, "x", Int.max_value())
+    tracker.release(group, "x", Int.max_value())
+  }
+
+  expect tracker.saved_by_sharing() == 2 * i128(Int.max_value())
+}

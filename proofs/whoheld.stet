@@ -74,3 +74,36 @@ proof fn groups_end_within_total(groups: Map<Text, Group>, plan: Map<Text, Nets>
 
   parts_end_within_whole(groups, members => members.total, plan, nets => nets.values().sum())
 }
+
+proof fn shares_stay_within_group_peaks(
+  before: Map<Text, Group>,
+  after: Map<Text, Group>,
+  now: When,
+  shared_peak: Step,
+) {
+  require every _, members in before {
+    members.total_at_shared_peak(shared_peak) <= members.peak.amount
+  }
+
+  require every group: Text {
+    group_in(after, group).follows(group_in(before, group), now, shared_peak)
+  }
+
+  claim every _, members in after {
+    members.total_at_shared_peak(shared_peak) <= members.peak.amount
+  }
+
+  claim every _, members in after {
+    members.total_at_shared_peak(now.step) <= members.peak.amount
+  }
+
+  prove every group, members in after {
+    members.total_at_shared_peak(shared_peak) <= members.peak.amount
+  } by {
+    prove group_in(after, group).follows(group_in(before, group), now, shared_peak)
+  }
+
+  prove every _, members in after { members.total_at_shared_peak(now.step) == members.total } by {
+    shares_at_latest_step(members, now.step)
+  }
+}
