@@ -5,7 +5,15 @@ import ./batch { Nets }
 import ./holding { Holding }
 import ./peak { Amount, Peak, Step, When }
 
-pub type Group { owners: Map<Text, Holding>, pub readonly total: Amount, pub readonly peak: Peak }
+// A few idle owners aren't worth a sweep.
+const sweep_slack = 16
+
+pub type Group {
+  owners: Map<Text, Holding>,
+  kept_by_last_sweep: Size = 0,
+  pub readonly total: Amount,
+  pub readonly peak: Peak,
+}
   claim @total == @owners.values().sum(holding => holding.held)
   claim @peak.amount == @owners.values().sum(holding => holding.at_group_peak(@peak.when.step))
   claim @total <= @peak.amount
@@ -96,6 +104,7 @@ pub fn Group.change(edit self, owner: Str, net: Int, now: When, shared_peak: Ste
   claim @total == old @total + net
   claim @follows(old self, now, shared_peak)
 
+  @sweep_if_due(shared_peak)
   edit holding = @owners.get_or_insert(owner, Holding())
   holding.set(holding.held + net, now.step, shared_peak, @peak.when.step)
   @total += net
@@ -113,6 +122,7 @@ pub fn Group.change_all(edit self, nets: Nets, now: When, shared_peak: Step) {
   claim @total == old @total + nets.values().sum()
   claim @follows(old self, now, shared_peak)
 
+  @sweep_if_due(shared_peak)
   proof parts_end_within_whole(@owners, holding => holding.held, nets, net => net)
   prove every owner, net in nets { @held(owner) + net <= Int.max_value() }
   var total = i128(@total)
@@ -134,6 +144,21 @@ pub fn Group.change_all(edit self, nets: Nets, now: When, shared_peak: Step) {
 
   @total = Amount(total)
   @peak = @peak.after(@total, now)
+}
+
+// Forgets the owners who hold nothing and have no share in either peak, so that short-lived ones
+// don't pile up. Waiting until the map has doubled keeps the cost per update constant.
+fn Group.sweep_if_due(edit self, shared_peak: Step) {
+  claim @total == old @total and @peak == old @peak
+  claim every owner: Text { @held(owner) == (old self).held(owner) }
+  claim have_same_shares(@owners, old @owners, shared_peak, @peak.when.step)
+  claim every owner, holding in @owners { (old @owners).get(owner) == holding }
+
+  if @owners.size < 2 * @kept_by_last_sweep + sweep_slack { return }
+  group_peak = @peak.when.step
+  @owners.retain((_, holding) => not holding.is_idle(shared_peak, group_peak))
+  @owners.shrink_to_fit()  // Otherwise each later sweep would pay for the map's largest size.
+  @kept_by_last_sweep = @owners.size
 }
 
 pub spec fn Group.covers(self, nets: Nets) -> Bool {

@@ -26,6 +26,11 @@ pub fn Holding.at_group_peak(self, group_peak: Step) -> Amount {
   if @changed > group_peak { @saved_for_group_peak } else { @held }
 }
 
+// Whether no report could tell this owner from one who never held anything.
+pub fn Holding.is_idle(self, shared_peak: Step, group_peak: Step) -> Bool {
+  @held == 0 and @at_shared_peak(shared_peak) == 0 and @at_group_peak(group_peak) == 0
+}
+
 pub fn Holding.set(edit self, held: Amount, now: Step, shared_peak: Step, group_peak: Step) {
   proved require now > shared_peak and now > group_peak
   claim @held == held and @changed == now
