@@ -47,7 +47,7 @@ Refusal is Shown {
   fn text(self) -> Text {
     match self {
       :not_held(Shortfall { group, owner, short_by }) =>
-        "{owner} in {group} can't release {short_by} more than it holds"
+        "{owner} in {group} tried to release {short_by} more than it holds"
       :total_too_large => "the total would be more than {Int.max_value()}"
     }
   }

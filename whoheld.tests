@@ -38,7 +38,7 @@ test "an owner can't release more than it holds, whatever others hold" {
     each(("web", "cache", 1), ("web", "stranger", 6), ("jobs", "uploads", 6))
   tracker.release(group, owner, 6) catch refusal {
     expect refusal == :not_held(Shortfall { group, owner, short_by })
-    expect "{refusal}" == "{owner} in {group} can't release {short_by} more than it holds"
+    expect "{refusal}" == "{owner} in {group} tried to release {short_by} more than it holds"
     expect tracker == before
     return
   }
