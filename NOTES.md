@@ -16,3 +16,11 @@
 5. Releasing more than an owner holds is refused, and changes nothing.
 6. A group's peak is the most that it ever held, whatever the other groups were doing.
 7. An update stays cheap, however many owners there are and however often the record is broken.
+
+## Other rules
+- The same owner's name in two groups is two owners. A batch can move an amount from one to the other.
+- Before anything is held, every peak is 0, at step 0. A name that was never used reads as 0.
+- An amount of 0 and an empty batch are accepted, and count as a step. A refused update doesn't count.
+- In a list, equal amounts go by group and then by owner, comparing bytes.
+- If a batch leaves several owners short, the refusal names one: the first listed, in the first
+  listed group that has any. A shortfall is reported ahead of a total that's too large.
