@@ -13,6 +13,8 @@ pub fn replay(updates: [(Update, Moment?)], group: Str) -> List<Tracker> {
   var tracker = Tracker(), history: List<Tracker> = [tracker]
   for (update, time) in updates {
     invariant history.size == tracker.step + 1 and identical(history[tracker.step], tracker)
+
+    // Both rules hold after every update, and not only after the last.
     invariant remembers_the_peak(tracker, history)
     invariant remembers_the_peak_of(group, tracker, history)
 

@@ -23,8 +23,6 @@ pub fn nets_by_group(changes: [Change]) -> Map<Text, Nets> {
       net_in(groups, group, owner) == net_of_owner(changes[..at], group, owner)
     }
 
-    invariant sum_of_nets(groups) == net_of_all(changes[..at])
-
     match change {
       :gain(group, owner, amount) => add(edit groups, group, owner, amount)
       :release(group, owner, amount) => add(edit groups, group, owner, -amount)

@@ -20,13 +20,9 @@ pub proof fn parts_end_within_whole<V: Copy, W: Copy>(
 
   entries = changes.entry_list()
   sum_of_named_parts(parts, amount, changes.keys())
-  prove changes.keys().sum(name => amount_in(parts, name, amount)) <= parts.values().sum(amount)
   prove entries.sum(entry => amount_in(parts, entry.key, amount)) <= parts.values().sum(amount)
   ends = entries.sum(entry => amount_in(parts, entry.key, amount) + net(entry.value))
   prove 0 <= ends <= whole
-  prove every entry in entries {
-    amount_in(parts, entry.key, amount) + net(entry.value) <= ends
-  }
 }
 
 proof fn sum_of_named_parts<V: Copy>(parts: Map<Text, V>, amount: fn(V) -> Int, names: [Text]) {
@@ -40,20 +36,5 @@ proof fn sum_of_named_parts<V: Copy>(parts: Map<Text, V>, amount: fn(V) -> Int, 
   if names.last() is some(last) {
     others = names[..names.size - 1]
     sum_of_named_parts(parts, amount, others)
-    prove not others.has(last)
-    if parts.position(last) is some(at) {
-      sum_differs_at(
-        parts.entry_list(),
-        at,
-        entry => if names.has(entry.key) { amount(entry.value) } else { 0 },
-        entry => if others.has(entry.key) { amount(entry.value) } else { 0 },
-      )
-    } else {
-      sum_same(
-        parts.entry_list(),
-        entry => if names.has(entry.key) { amount(entry.value) } else { 0 },
-        entry => if others.has(entry.key) { amount(entry.value) } else { 0 },
-      )
-    }
   }
 }

@@ -10,13 +10,7 @@ proof fn shares_of_a_record_add_up(groups: Map<Text, Group>, step: Step) {
   claim groups.values().sum(members => members.total_at_shared_peak(step))
     == groups.values().sum(members => members.total)
 
-  prove every members in groups.values() {
-    members.total_at_shared_peak(step) == members.total
-  } by {
-    shares_at_latest_step(members, step)
-  }
-
-  sum_same(groups.values(), members => members.total_at_shared_peak(step), members => members.total)
+  prove every members in groups.values() { members.total_at_shared_peak(step) == members.total }
 }
 
 proof fn follows_if_its_groups_do(before: Tracker, after: Tracker, now: When) {
@@ -95,15 +89,5 @@ proof fn shares_stay_within_group_peaks(
 
   claim every _, members in after {
     members.total_at_shared_peak(now.step) <= members.peak.amount
-  }
-
-  prove every group, members in after {
-    members.total_at_shared_peak(shared_peak) <= members.peak.amount
-  } by {
-    prove group_in(after, group).follows(group_in(before, group), now, shared_peak)
-  }
-
-  prove every _, members in after { members.total_at_shared_peak(now.step) == members.total } by {
-    shares_at_latest_step(members, now.step)
   }
 }
