@@ -18,7 +18,7 @@ pub type Amount = peaks.Amount
 pub type Step = peaks.Step
 pub type When = peaks.When
 pub type Peak = peaks.Peak
-pub type Change = batch.Change
+pub type Change = batch.Change  // :gain(group, owner, amount) or :release(group, owner, amount)
 pub type Share = grouping.Share
 
 pub data GroupPeak { group: Text, peak: Peak }
@@ -136,6 +136,8 @@ pub fn Tracker.apply(edit self, changes: [Change], time: Moment? = none) fails R
   proof follows_if_its_groups_do(old self, self, now)
 }
 
+// Visits only the groups that the batch names, and each of those once, so none sees a partial
+// result.
 fn change_groups(
   edit groups: Map<Text, Group>,
   plan: Map<Text, Nets>,
