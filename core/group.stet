@@ -95,6 +95,7 @@ fn Group.shares(self, group: Str, amount_of: pure fn(Holding) -> Amount) -> List
 
 // Changes what one owner holds. The caller has checked that the change can be accepted.
 pub fn Group.change(edit self, owner: Str, net: Int, now: When, shared_peak: Step) {
+  require net >= 0 or @held(owner) + net >= 0  // Unlike those below, this binds tests too.
   proved require @is_older_than(now.step) and shared_peak < now.step
   proved require @held(owner) + net >= 0 and @total + net <= Int.max_value()
   claim every name: Text {
