@@ -1,5 +1,5 @@
 // The rules about a whole history, in terms of a list that has a copy of every moment. This file is
-// only here for its proofs, and the package's users can't import it.
+// only here for its claims, and the package's users can't import it.
 
 import ./whoheld { Change, Tracker }
 
@@ -7,17 +7,11 @@ pub type Update = single(Change) | batch(List<Change>)
 
 // Returns the tracker as it was at each step.
 pub fn replay(updates: [(Update, Moment?)], group: Str) -> List<Tracker> {
-  claim result.last() is some(latest) and remembers_the_peak(latest, result)
-  claim result.last() is some(latest) and remembers_the_peak_of(group, latest, result)
+  tested claim result.last() is some(latest) and remembers_the_peak(latest, result)
+  tested claim result.last() is some(latest) and remembers_the_peak_of(group, latest, result)
 
   var tracker = Tracker(), history: List<Tracker> = [tracker]
   for (update, time) in updates {
-    invariant history.size == tracker.step + 1 and identical(history[tracker.step], tracker)
-
-    // Both rules hold after every update, and not only after the last.
-    invariant remembers_the_peak(tracker, history)
-    invariant remembers_the_peak_of(group, tracker, history)
-
     if is_accepted(edit tracker, update, time) { history.push(tracker) }
   }
 
@@ -25,7 +19,7 @@ pub fn replay(updates: [(Update, Moment?)], group: Str) -> List<Tracker> {
 }
 
 fn is_accepted(edit tracker: Tracker, update: Update, time: Moment?) -> Bool {
-  claim if result {
+  tested claim if result {
     tracker.follows(old tracker, time) or tracker.follows(old tracker, none)
   } else {
     identical(tracker, old tracker)

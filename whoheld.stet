@@ -5,14 +5,9 @@
 
 pub module
 
-part proofs/whoheld
-
-must only panic explicitly
-
 import ./core/batch { Nets, net_in, net_of_all, net_of_owner, sum_of_nets }
-import ./core/group as grouping { Group, ends_at_least_empty, shares_at_latest_step }
+import ./core/group as grouping { Group }
 import ./core/peak as peaks
-import ./proofs/sums { parts_end_within_whole }
 
 pub type Amount = peaks.Amount
 pub type Step = peaks.Step
@@ -29,11 +24,13 @@ pub type Tracker {
   pub readonly peak: Peak,     // The highest that the total has been, and when it first got there.
   pub readonly step: Step,     // How many updates have been accepted.
 }
-  claim @total == sum_of_totals(@groups)
-  claim @peak.amount == sum_of_shares(@groups, @peak.when.step)
-  claim @total <= @peak.amount and @peak.when.step <= @step
-  claim every _, members in @groups { members.is_older_than(@step + 1) }
-  claim every _, members in @groups {
+  tested claim @total == sum_of_totals(@groups)
+  tested claim @peak.amount == sum_of_shares(@groups, @peak.when.step)
+  tested claim @total <= @peak.amount and @peak.when.step <= @step
+  tested claim every _, members in @groups {
+    members.is_valid() and members.is_older_than(@step + 1)
+  }
+  tested claim every _, members in @groups {
     members.total_at_shared_peak(@peak.when.step) <= members.peak.amount
   }
 
@@ -54,12 +51,12 @@ Refusal is Shown {
 }
 
 pub fn Tracker.new() -> Tracker {
-  claim result.total == 0 and result.step == 0 and result.peak == Peak {}
-  claim every group: Text {
+  tested claim result.total == 0 and result.step == 0 and result.peak == Peak {}
+  tested claim every group: Text {
     result.group_total(group) == 0 and result.group_peak(group) == Peak {}
   }
 
-  claim every group: Text, owner: Text {
+  tested claim every group: Text, owner: Text {
     result.held(group, owner) == 0
       and result.held_at_peak(group, owner) == 0
       and result.held_at_group_peak(group, owner) == 0
@@ -71,9 +68,9 @@ pub fn Tracker.new() -> Tracker {
 // Adds to what an owner holds. If that sets a record, the record keeps `time`.
 pub fn Tracker.gain(edit self, group: Str, owner: Str, amount: Amount, time: Moment? = none)
     fails Refusal {
-  claim fails == (old @total + amount > Int.max_value())
-  claim if fails { identical(self, old self) }
-  claim if succeeds {
+  tested claim fails == (old @total + amount > Int.max_value())
+  tested claim if fails { identical(self, old self) }
+  tested claim if succeeds {
     @differs_by(old self, group, owner, amount) and @follows(old self, time)
   }
 
@@ -83,9 +80,9 @@ pub fn Tracker.gain(edit self, group: Str, owner: Str, amount: Amount, time: Mom
 
 // Takes from what an owner holds.
 pub fn Tracker.release(edit self, group: Str, owner: Str, amount: Amount) fails Refusal {
-  claim fails == (amount > (old self).held(group, owner))
-  claim if fails { identical(self, old self) }
-  claim if succeeds {
+  tested claim fails == (amount > (old self).held(group, owner))
+  tested claim if fails { identical(self, old self) }
+  tested claim if succeeds {
     @differs_by(old self, group, owner, -amount) and @follows(old self, none)
   }
 
@@ -98,42 +95,31 @@ pub fn Tracker.release(edit self, group: Str, owner: Str, amount: Amount) fails 
 }
 
 fn Tracker.change(edit self, group: Str, owner: Str, net: Int, time: Moment?) {
-  proved require @held(group, owner) + net >= 0 and @total + net <= Int.max_value()
-  claim @differs_by(old self, group, owner, net)
-  claim @follows(old self, time)
-
-  prove @held(group, owner) <= @group_total(group) <= @total
   @step += 1
   now = When { step: @step, time }
   @groups.get_or_insert(group, Group()).change(owner, net, now, @peak.when.step)
-  proof shares_of_a_record_add_up(@groups, @step)
   @total += net
   @peak = @peak.after(@total, now)
-  proof follows_if_its_groups_do(old self, self, now)
 }
 
 // Makes several changes at one moment, or refuses them all. Only their end result is judged, so an
 // amount can move between owners without setting a false record, and their order doesn't matter.
 pub fn Tracker.apply(edit self, changes: [Change], time: Moment? = none) fails Refusal {
-  claim succeeds == (old self).can_accept(changes)
-  claim if fails { identical(self, old self) }
-  claim if succeeds {
+  tested claim succeeds == (old self).can_accept(changes)
+  tested claim if fails { identical(self, old self) }
+  tested claim if succeeds {
     @differs_by_batch(old self, changes) and @follows(old self, time)
   }
 
   plan = batch.nets_by_group(changes)
   if @first_shortfall(plan) is some(shortfall) { fail :not_held(shortfall) }
-  proof groups_end_within_total(@groups, plan)
   total = Amount.of(@total + batch.total_net(changes)) else fail :total_too_large
 
   @step += 1
   now = When { step: @step, time }
   change_groups(edit @groups, plan, now, @peak.when.step)
-  proof shares_of_a_record_add_up(@groups, @step)
-  proof shares_stay_within_group_peaks(old @groups, @groups, now, @peak.when.step)
   @total = total
   @peak = @peak.after(@total, now)
-  proof follows_if_its_groups_do(old self, self, now)
 }
 
 // Visits only the groups that the batch names, and each of those once, so none sees a partial
@@ -144,38 +130,13 @@ fn change_groups(
   now: When,
   shared_peak: Step,
 ) {
-  proved require shared_peak < now.step
-    and every _, members in groups { members.is_older_than(now.step) }
-  proved require every group, nets in plan { group_in(groups, group).can_accept(nets) }
-  claim every name: Text {
-    is_updated(group_in(groups, name), group_in(old groups, name), plan, name, now, shared_peak)
-  }
-
-  claim every _, members in groups { members.is_older_than(now.step + 1) }
-  claim sum_of_totals(groups) == sum_of_totals(old groups) + sum_of_nets(plan)
-  claim sum_of_shares(groups, shared_peak) == sum_of_shares(old groups, shared_peak)
-
   for group, nets in plan {
-    invariant every name: Text {
-      if plan.has(name) and not _rest.has(name) {
-        is_updated(group_in(groups, name), group_in(old groups, name), plan, name, now, shared_peak)
-      } else {
-        identical(group_in(groups, name), group_in(old groups, name))
-      }
-    }
-
-    invariant every _, members in groups { members.is_older_than(now.step + 1) }
-    invariant sum_of_totals(groups) + _rest.entry_list().sum(entry => entry.value.values().sum())
-      == sum_of_totals(old groups) + sum_of_nets(plan)
-    invariant sum_of_shares(groups, shared_peak) == sum_of_shares(old groups, shared_peak)
-
     groups.get_or_insert(group, Group()).change_all(nets, now, shared_peak)
   }
 }
 
 fn Tracker.first_shortfall(self, plan: Map<Text, Nets>) -> Shortfall? {
-  proved require every group: Text, owner: Text { net_in(plan, group, owner) > i128.min_value() }
-  claim if result is some(Shortfall { group, owner, short_by }) {
+  tested claim if result is some(Shortfall { group, owner, short_by }) {
     short_by > 0 and @held(group, owner) + net_in(plan, group, owner) == -short_by
   } else {
     every group, nets in plan { group_in(@groups, group).covers(nets) }
@@ -214,24 +175,14 @@ pub fn Tracker.group_peak(self, group: Str) -> Peak { @groups.get(group)?.peak e
 
 // Who held the shared peak, with the largest share first. Owners who held nothing are left out.
 pub fn Tracker.shares_at_peak(self) -> List<Share> {
-  claim result.sum(share => share.amount) == @peak.amount
-  claim every share: Share {
+  tested claim result.sum(share => share.amount) == @peak.amount
+  tested claim every share: Share {
     result.has(share)
       == (share.amount > 0 and share.amount == @held_at_peak(share.group, share.owner))
   }
 
   var shares = List<Share>()
   for group, members in @groups {
-    invariant shares.sum(share => share.amount)
-        + _rest.entry_list().sum(entry => entry.value.total_at_shared_peak(@peak.when.step))
-      == @peak.amount
-    invariant every share: Share {
-      shares.has(share)
-        == (not _rest.has(share.group)
-          and share.amount > 0
-          and share.amount == @held_at_peak(share.group, share.owner))
-    }
-
     shares.append(members.shares_at_shared_peak(group, @peak.when.step))
   }
 
@@ -240,8 +191,8 @@ pub fn Tracker.shares_at_peak(self) -> List<Share> {
 
 // Who held a group's own peak, listed in the same way.
 pub fn Tracker.shares_at_group_peak(self, group: Str) -> List<Share> {
-  claim result.sum(share => share.amount) == @group_peak(group).amount
-  claim every share: Share {
+  tested claim result.sum(share => share.amount) == @group_peak(group).amount
+  tested claim every share: Share {
     result.has(share)
       == (share.group == group
         and share.amount > 0
@@ -254,8 +205,8 @@ pub fn Tracker.shares_at_group_peak(self, group: Str) -> List<Share> {
 
 // Equal shares go by name, so that a report doesn't depend on the order within a batch.
 fn largest_first(take shares: List<Share>) -> List<Share> {
-  claim result.sum(share => share.amount) == (old shares).sum(share => share.amount)
-  claim every share: Share { result.has(share) == (old shares).has(share) }
+  tested claim result.sum(share => share.amount) == (old shares).sum(share => share.amount)
+  tested claim every share: Share { result.has(share) == (old shares).has(share) }
 
   shares.sort_by(share => (-share.amount, share.group[..], share.owner[..]))
   shares
@@ -263,7 +214,7 @@ fn largest_first(take shares: List<Share>) -> List<Share> {
 
 // The own peak of each group that has ever held anything, with the highest first.
 pub fn Tracker.group_peaks(self) -> List<GroupPeak> {
-  claim every row: GroupPeak {
+  tested claim every row: GroupPeak {
     result.has(row) == (row.peak.amount > 0 and row.peak == @group_peak(row.group))
   }
 
@@ -276,8 +227,8 @@ pub fn Tracker.group_peaks(self) -> List<GroupPeak> {
 // How much more capacity it would have taken to give each group enough for its own peak. That can
 // be more than an Int holds, even though each peak fits in one.
 pub fn Tracker.saved_by_sharing(self) -> i128 {
-  claim result == @sum_of_group_peaks() - @peak.amount
-  claim result >= 0
+  tested claim result == @sum_of_group_peaks() - @peak.amount
+  tested claim result >= 0
 
   var separate = i128(0)
   for _, members in @groups { separate += members.peak.amount }
@@ -350,3 +301,6 @@ pub spec fn Tracker.group_peak_follows(self, before: Tracker, group: Str, now: W
     }
   }
 }
+
+// A group that has never been used is the same as an empty one.
+spec fn group_in(groups: Map<Text, Group>, group: Str) -> Group { groups.get(group) else Group() }

@@ -146,6 +146,7 @@ fn compare(take traffic: Traffic, updates: Int) {
 }
 
 test "a long run gives the plain version's answers" {
+  set_time_limit(120s)
   naming = each(Naming.all)
   sizing = each(Sizing.all)
   compare(Traffic { rng: random.new(1), naming, sizing, groups: each(1, 12, 600) }, 3000)

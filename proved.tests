@@ -1,0 +1,28 @@
+// The claims in proved.stet are checked on each of these calls.
+
+type Name = a | b
+type Small = Int where -3 <= it <= 3
+
+fn change_for(move: (Name, Name, Small)) -> Change {
+  (group, owner, net) = move
+  if net < 0 { :release(group.name, owner.name, -net) } else { :gain(group.name, owner.name, net) }
+}
+
+test "any history is remembered" (updates: List<(List<(Name, Name, Small)>, Moment?)>) {
+  history = replay(
+    updates.map(((moves, time)) => match moves {
+      [move] => (Update.single(change_for(move)), time)
+      else => (Update.batch(moves.map(change_for)), time)
+    }),
+    "a",
+  )
+  expect history.size <= updates.size + 1
+}
+
+test "a release ignores its time, and a refusal adds no moment" {
+  time = Moment.from_seconds(9)
+  gain = Update.single(:gain("a", "b", 2))
+  release = Update.single(:release("a", "b", 2))
+  history = replay([(gain, time), (release, time), (release, time), (gain, time)], "a")
+  expect history.map(tracker => tracker.total) == [0, 2, 0, 2]
+}
