@@ -7,6 +7,7 @@ pub module
 
 import ./core/batch { Nets, net_in, net_of_all, net_of_owner, sum_of_nets }
 import ./core/group as grouping { Group }
+import ./core/groups { Groups }
 import ./core/peak as peaks
 
 pub type Amount = peaks.Amount
@@ -19,18 +20,17 @@ pub type Share = grouping.Share
 pub data GroupPeak { group: Text, peak: Peak }
 
 pub type Tracker {
-  groups: Map<Text, Group>,
+  groups: Groups,
   pub readonly total: Amount,  // What all the owners hold now.
   pub readonly peak: Peak,     // The highest that the total has been, and when it first got there.
   pub readonly step: Step,     // How many updates have been accepted.
 }
+  tested claim @groups.is_valid()
   tested claim @total == sum_of_totals(@groups)
   tested claim @peak.amount == sum_of_shares(@groups, @peak.when.step)
   tested claim @total <= @peak.amount and @peak.when.step <= @step
-  tested claim every _, members in @groups {
-    members.is_valid() and members.is_older_than(@step + 1)
-  }
-  tested claim every _, members in @groups {
+  tested claim every _, members in @groups.by_name { members.is_older_than(@step + 1) }
+  tested claim every _, members in @groups.by_name {
     members.total_at_shared_peak(@peak.when.step) <= members.peak.amount
   }
 
@@ -62,7 +62,7 @@ pub fn Tracker.new() -> Tracker {
       and result.held_at_group_peak(group, owner) == 0
   }
 
-  Tracker { groups: Map(), total: 0, peak: Peak {}, step: 0 }
+  Tracker { groups: Groups(), total: 0, peak: Peak {}, step: 0 }
 }
 
 // Adds to what an owner holds. If that sets a record, the record keeps `time`.
@@ -97,7 +97,8 @@ pub fn Tracker.release(edit self, group: Str, owner: Str, amount: Amount) fails 
 fn Tracker.change(edit self, group: Str, owner: Str, net: Int, time: Moment?) {
   @step += 1
   now = When { step: @step, time }
-  @groups.get_or_insert(group, Group()).change(owner, net, now, @peak.when.step)
+  position = @groups.find_or_add(group)
+  @groups.at(position).change(owner, net, now, @peak.when.step)
   @total += net
   @peak = @peak.after(@total, now)
 }
@@ -124,14 +125,10 @@ pub fn Tracker.apply(edit self, changes: [Change], time: Moment? = none) fails R
 
 // Visits only the groups that the batch names, and each of those once, so none sees a partial
 // result.
-fn change_groups(
-  edit groups: Map<Text, Group>,
-  plan: Map<Text, Nets>,
-  now: When,
-  shared_peak: Step,
-) {
+fn change_groups(edit groups: Groups, plan: Map<Text, Nets>, now: When, shared_peak: Step) {
   for group, nets in plan {
-    groups.get_or_insert(group, Group()).change_all(nets, now, shared_peak)
+    position = groups.find_or_add(group)
+    groups.at(position).change_all(nets, now, shared_peak)
   }
 }
 
@@ -182,7 +179,7 @@ pub fn Tracker.shares_at_peak(self) -> List<Share> {
   }
 
   var shares = List<Share>()
-  for group, members in @groups {
+  for group, members in @groups.by_name {
     shares.append(members.shares_at_shared_peak(group, @peak.when.step))
   }
 
@@ -218,7 +215,7 @@ pub fn Tracker.group_peaks(self) -> List<GroupPeak> {
     result.has(row) == (row.peak.amount > 0 and row.peak == @group_peak(row.group))
   }
 
-  var rows = @groups.map((group, members) => GroupPeak { group, peak: members.peak })
+  var rows = @groups.by_name.map((group, members) => GroupPeak { group, peak: members.peak })
   rows.retain(row => row.peak.amount > 0)
   rows.sort_by(row => (-row.peak.amount, row.group[..]))
   rows
@@ -231,20 +228,20 @@ pub fn Tracker.saved_by_sharing(self) -> i128 {
   tested claim result >= 0
 
   var separate = i128(0)
-  for _, members in @groups { separate += members.peak.amount }
+  for _, members in @groups.by_name { separate += members.peak.amount }
   separate - @peak.amount
 }
 
 pub spec fn Tracker.sum_of_group_peaks(self) -> Int {
-  @groups.values().sum(members => members.peak.amount)
+  @groups.by_name.values().sum(members => members.peak.amount)
 }
 
-spec fn sum_of_totals(groups: Map<Text, Group>) -> Int {
-  groups.values().sum(members => members.total)
+spec fn sum_of_totals(groups: Groups) -> Int {
+  groups.by_name.values().sum(members => members.total)
 }
 
-spec fn sum_of_shares(groups: Map<Text, Group>, shared_peak: Step) -> Int {
-  groups.values().sum(members => members.total_at_shared_peak(shared_peak))
+spec fn sum_of_shares(groups: Groups, shared_peak: Step) -> Int {
+  groups.by_name.values().sum(members => members.total_at_shared_peak(shared_peak))
 }
 
 // One owner's amount has changed by `net`, and nobody else's has.
@@ -303,4 +300,4 @@ pub spec fn Tracker.group_peak_follows(self, before: Tracker, group: Str, now: W
 }
 
 // A group that has never been used is the same as an empty one.
-spec fn group_in(groups: Map<Text, Group>, group: Str) -> Group { groups.get(group) else Group() }
+spec fn group_in(groups: Groups, group: Str) -> Group { groups.get(group) else Group() }
