@@ -75,7 +75,8 @@ pub fn Tracker.gain(edit self, group: Str, owner: Str, amount: Amount, time: Mom
   }
 
   if amount > Int.max_value() - @total { fail :total_too_large }
-  @change(group, owner, amount, time)
+  position = @groups.find_or_add(group)
+  _ = @change(position, owner, amount, time)
 }
 
 // Takes from what an owner holds.
@@ -86,21 +87,19 @@ pub fn Tracker.release(edit self, group: Str, owner: Str, amount: Amount) fails 
     @differs_by(old self, group, owner, -amount) and @follows(old self, none)
   }
 
-  held = @held(group, owner)
-  if amount > held {
-    fail :not_held(Shortfall { group, owner, short_by: amount - held })
-  }
-
-  @change(group, owner, -amount, none)
+  if amount == 0 { return @gain(group, owner, 0) }
+  if @groups.find(group) is some(position) and @change(position, owner, -amount, none) { return }
+  fail :not_held(Shortfall { group, owner, short_by: amount - @held(group, owner) })
 }
 
-fn Tracker.change(edit self, group: Str, owner: Str, net: Int, time: Moment?) {
-  @step += 1
-  now = When { step: @step, time }
-  position = @groups.find_or_add(group)
-  @groups.at(position).change(owner, net, now, @peak.when.step)
+// Returns false, and changes nothing, if the owner would be left with less than nothing.
+inline fn Tracker.change(edit self, position: Int, owner: Str, net: Int, time: Moment?) -> Bool {
+  now = When { step: @step + 1, time }
+  if not @groups.at(position).change(owner, net, now, @peak.when.step) { return false }
+  @step = now.step
   @total += net
-  @peak = @peak.after(@total, now)
+  if net > 0 { @peak = @peak.after(@total, now) }
+  true
 }
 
 // Makes several changes at one moment, or refuses them all. Only their end result is judged, so an

@@ -6,39 +6,45 @@
 import ./peak { Amount, Step }
 
 // A saved amount is out of date, and never read, unless `changed` is later than its peak's step.
-pub type Holding {
-  pub readonly held: Amount,
-  pub readonly changed: Step,
-  saved_for_shared_peak: Amount,
-  saved_for_group_peak: Amount,
+// The defaults are for an owner who has never held anything.
+pub data Holding {
+  held: Amount = 0,
+  changed: Step = 0,
+  saved_for_shared_peak: Amount = 0,
+  saved_for_group_peak: Amount = 0,
 }
 
-// The holding of an owner who has never held anything.
-pub fn Holding.new() -> Holding {
-  Holding { held: 0, changed: 0, saved_for_shared_peak: 0, saved_for_group_peak: 0 }
-}
+// The step of the update that's being made, and those of the two peaks before it.
+pub data Steps { now: Step, shared_peak: Step, group_peak: Step }
 
-pub fn Holding.at_shared_peak(self, shared_peak: Step) -> Amount {
+pub inline fn Holding.at_shared_peak(self, shared_peak: Step) -> Amount {
   if @changed > shared_peak { @saved_for_shared_peak } else { @held }
 }
 
-pub fn Holding.at_group_peak(self, group_peak: Step) -> Amount {
+pub inline fn Holding.at_group_peak(self, group_peak: Step) -> Amount {
   if @changed > group_peak { @saved_for_group_peak } else { @held }
 }
 
 // Whether no report could tell this owner from one who never held anything.
-pub fn Holding.is_idle(self, shared_peak: Step, group_peak: Step) -> Bool {
-  @held == 0 and @at_shared_peak(shared_peak) == 0 and @at_group_peak(group_peak) == 0
+pub inline fn Holding.is_idle(self, steps: Steps) -> Bool {
+  (@held | @at_shared_peak(steps.shared_peak) | @at_group_peak(steps.group_peak)) == 0
 }
 
-pub fn Holding.set(edit self, held: Amount, now: Step, shared_peak: Step, group_peak: Step) {
-  proved require now > shared_peak and now > group_peak
-  claim @held == held and @changed == now
-  claim @at_shared_peak(shared_peak) == (old self).at_shared_peak(shared_peak)
-  claim @at_group_peak(group_peak) == (old self).at_group_peak(group_peak)
+// Returns the holding once the owner's amount has changed.
+pub inline fn Holding.after(self, held: Amount, steps: Steps) -> Holding {
+  claim result.held == held and result.changed == steps.now
+  claim if steps.now > steps.shared_peak {
+    result.at_shared_peak(steps.shared_peak) == @at_shared_peak(steps.shared_peak)
+  }
 
-  if @changed <= shared_peak { @saved_for_shared_peak = @held }
-  if @changed <= group_peak { @saved_for_group_peak = @held }
-  @held = held
-  @changed = now
+  claim if steps.now > steps.group_peak {
+    result.at_group_peak(steps.group_peak) == @at_group_peak(steps.group_peak)
+  }
+
+  Holding {
+    held,
+    changed: steps.now,
+    saved_for_shared_peak: @at_shared_peak(steps.shared_peak),
+    saved_for_group_peak: @at_group_peak(steps.group_peak),
+  }
 }

@@ -30,3 +30,11 @@ pub inline fn Name.hash(self) -> u64 {
   (a, b) = (@low ^ 0x243f_6a88_85a3_08d3, @high ^ 0x1319_8a2e_0370_7344)
   ((a *% b) ^ a.mul_high(b)) *% 0x9e37_79b9_7f4a_7c15
 }
+
+pub fn Name.text(self) -> Text {
+  var bytes = [u8(0); max_size]
+  bytes.store_le64(0, ~@low)
+  bytes.store_le64(8, ~@high)
+  size = (@low.bit_width() + 7) / 8 + (@high.bit_width() + 7) / 8
+  bytes[..size].utf8() else panic("a name is packed from a text")
+}

@@ -9,3 +9,8 @@ test "a name's length counts, whatever it's filled with" {
   size = each(0..=max_size)
   expect Name(filler.repeat(size)) != Name(filler.repeat(size + 1))
 }
+
+test "a name gives back its text" (text: Text) {
+  short = text.first_bytes(max_size)
+  expect Name(short).text() == short
+}
