@@ -8,6 +8,7 @@ pub module
 import ./core/batch { Nets, net_in, net_of_all, net_of_owner, sum_of_nets }
 import ./core/group as grouping { Group }
 import ./core/groups { Groups }
+import ./core/in_order
 import ./core/peak as peaks
 
 pub type Amount = peaks.Amount
@@ -111,36 +112,46 @@ pub fn Tracker.apply(edit self, changes: [Change], time: Moment? = none) fails R
     @differs_by_batch(old self, changes) and @follows(old self, time)
   }
 
-  plan = batch.nets_by_group(changes)
-  if @first_shortfall(plan) is some(shortfall) { fail :not_held(shortfall) }
-  total = Amount.of(@total + batch.total_net(changes)) else fail :total_too_large
-
-  @step += 1
-  now = When { step: @step, time }
-  change_groups(edit @groups, plan, now, @peak.when.step)
+  now = When { step: @step + 1, time }
+  total = in_order.apply(edit @groups, changes, @total, now, @peak.when.step)
+    else apply_nets(edit @groups, changes, @total, now, @peak.when.step)
+  @step = now.step
   @total = total
   @peak = @peak.after(@total, now)
 }
 
-// Visits only the groups that the batch names, and each of those once, so none sees a partial
-// result.
-fn change_groups(edit groups: Groups, plan: Map<Text, Nets>, now: When, shared_peak: Step) {
+// Judges a batch by what each owner gains in all, and makes it unless it's refused. Returns the
+// total.
+fn apply_nets(
+  edit groups: Groups,
+  changes: [Change],
+  total: Amount,
+  now: When,
+  shared_peak: Step,
+) -> Amount fails Refusal {
+  plan = batch.nets_by_group(changes)
+  if first_shortfall(groups, plan) is some(shortfall) { fail :not_held(shortfall) }
+  new_total = Amount.of(total + batch.total_net(changes)) else fail :total_too_large
+
+  // Each group is visited once, so none sees a partial result.
   for group, nets in plan {
     position = groups.find_or_add(group)
     groups.at(position).change_all(nets, now, shared_peak)
   }
+
+  new_total
 }
 
-fn Tracker.first_shortfall(self, plan: Map<Text, Nets>) -> Shortfall? {
+fn first_shortfall(groups: Groups, plan: Map<Text, Nets>) -> Shortfall? {
   tested claim if result is some(Shortfall { group, owner, short_by }) {
-    short_by > 0 and @held(group, owner) + net_in(plan, group, owner) == -short_by
+    short_by > 0 and group_in(groups, group).held(owner) + net_in(plan, group, owner) == -short_by
   } else {
-    every group, nets in plan { group_in(@groups, group).covers(nets) }
+    every group, nets in plan { group_in(groups, group).covers(nets) }
   }
 
   for group, nets in plan {
     for owner, net in nets {
-      left = @held(group, owner) + net
+      left = (groups.get(group)?.held(owner) else 0) + net
       if left < 0 { return Shortfall { group, owner, short_by: -left } }
     }
   }

@@ -152,3 +152,18 @@ test "the saving can be more than an Int holds" {
 
   expect tracker.saved_by_sharing() == 2 * i128(Int.max_value())
 }
+
+test "a batch that's refused at its last change leaves no trace of the others" {
+  var tracker = Tracker()
+  owners = ["cache", "uploads", "an owner with a long name"]
+  for owner in owners { tracker.gain("web", owner, 50) }
+  tracker.gain("jobs", "backup", 50)
+  before = copy tracker
+
+  var changes: List<Change> = [:gain("new", "new", 1), :gain("web", "cache", 1 << 40)]
+  for n in 0..each(3, 20) { changes.push(:release("web", owners[n % 3], 1)) }
+  changes.push(:gain("jobs", "backup", 9))
+  changes.push(each(Change.release("jobs", "backup", 60), :gain("web", "x", Int.max_value())))
+  expect tracker.apply(changes) fails
+  expect tracker == before
+}

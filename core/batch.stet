@@ -5,6 +5,14 @@ import ./peak { Amount }
 // Each case holds a group's name, an owner's name and an amount.
 pub type Change = gain(Text, Text, Amount) | release(Text, Text, Amount)
 
+// Returns the group, the owner, and what the owner gains, which is negative for a release.
+pub inline fn Change.parts(self) -> (Str, Str, Int) {
+  sign = 2 * Int(self is :gain(..)) - 1  // A branch here would be hard to predict.
+  match self {
+    :gain(group, owner, amount) | :release(group, owner, amount) => (group, owner, sign * amount)
+  }
+}
+
 // What each of a group's owners gains, less what it releases. Part of a batch may add up to more
 // than an Int holds, even if the whole of it doesn't.
 pub type Nets = Map<Text, i128>

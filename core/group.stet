@@ -50,6 +50,32 @@ pub inline fn Group.change(edit self, owner: Str, net: Int, now: When, shared_pe
   true
 }
 
+// Makes part of a batch, as Owners.change_in_place does. The peak is left to `end_batch`.
+pub inline fn Group.change_in_place(
+  edit self,
+  owner: Str,
+  net: Int,
+  now: Step,
+  shared_peak: Step,
+) -> Holding? {
+  before = try @owners.change_in_place(owner, net, @steps(now, shared_peak))
+  @total += net
+  before
+}
+
+pub fn Group.undo(edit self, owner: Str, net: Int, before: Holding) {
+  @owners.undo(owner, before)
+  @total -= net
+}
+
+// Makes part of a batch, once it's sure to be accepted. The peak is left to `end_batch`.
+pub fn Group.gain_in_batch(edit self, owner: Str, amount: Amount, now: Step, shared_peak: Step) {
+  _ = @owners.change(owner, amount, @steps(now, shared_peak))
+  @total += amount
+}
+
+pub fn Group.end_batch(edit self, now: When) { @peak = @peak.after(@total, now) }
+
 // Changes what several owners hold at once, and only then looks for a new peak. The caller has
 // checked that the changes can be accepted.
 pub fn Group.change_all(edit self, nets: Nets, now: When, shared_peak: Step) {

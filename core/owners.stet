@@ -45,6 +45,27 @@ pub inline fn Owners.change(edit self, owner: Str, net: Int, steps: Steps) -> Bo
   true
 }
 
+// Makes a change that `undo` can take back exactly, and returns the holding as it was. It changes
+// nothing and returns none if the owner would be short, or would have to be added or moved.
+pub inline fn Owners.change_in_place(edit self, owner: Str, net: Int, steps: Steps) -> Holding? {
+  place = @find(owner) else return @change_in_map(owner, net, steps)
+  before = @table.get(place)
+  if not @table.can_hold(before.held + net, steps.now) { return none }
+  @table.put(place, before.after(before.held + net, steps))
+  before
+}
+
+fn Owners.change_in_map(edit self, owner: Str, net: Int, steps: Steps) -> Holding? {
+  hint.no_inline()
+  edit holding = try @others.get(owner)
+  if holding.held + net < 0 { return none }
+  replace(edit holding, holding.after(holding.held + net, steps))
+}
+
+pub fn Owners.undo(edit self, owner: Str, before: Holding) {
+  if @find(owner) is some(place) { @table.put(place, before) } else { @others[owner] = before }
+}
+
 fn Owners.outgrow(edit self, owner: Str, place: Place, held: Int, steps: Steps) -> Bool {
   hint.no_inline()
   if held < 0 { return false }
