@@ -48,3 +48,10 @@ pub inline fn Holding.after(self, held: Amount, steps: Steps) -> Holding {
     saved_for_group_peak: @at_group_peak(steps.group_peak),
   }
 }
+
+// Adds `net`, and returns the holding as it was. If that would leave less than nothing, it changes
+// nothing and returns none.
+pub inline fn Holding.change(edit self, net: Int, steps: Steps) -> Holding? {
+  held = try Amount.of(@held + net)
+  replace(edit self, @after(held, steps))
+}

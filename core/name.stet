@@ -31,10 +31,14 @@ pub inline fn Name.hash(self) -> u64 {
   ((a *% b) ^ a.mul_high(b)) *% 0x9e37_79b9_7f4a_7c15
 }
 
-pub fn Name.text(self) -> Text {
+pub fn Name.text(self) -> Text { @unpack() else panic("a name is packed from a text") }
+
+inline fn Name.unpack(self) -> Text? {
   var bytes = [u8(0); max_size]
   bytes.store_le64(0, ~@low)
   bytes.store_le64(8, ~@high)
   size = (@low.bit_width() + 7) / 8 + (@high.bit_width() + 7) / 8
-  bytes[..size].utf8() else panic("a name is packed from a text")
+  try bytes[..size].utf8()
 }
+
+pub spec fn Name.is_valid(self) -> Bool { @unpack() is some(text) and Name(text) == self }

@@ -1,121 +1,89 @@
-// The holdings of a group's owners, by name.
+// The holdings of a group's owners. A group with one owner, as when owners' own peaks are being
+// compared, needs no table.
 
 import hint
+import ./crowd { Crowd }
 import ./holding { Holding, Steps }
 import ./name as naming { Name }
-import ./table { Place, Table }
 
-// A few idle owners aren't worth a sweep.
-const sweep_slack = 16
+pub type Owners = one(Name, Holding) | several(Box<Crowd>)
 
-// An owner is in the table if it can be. The others have a long name, have held more than fits in
-// 32 bits, or have a name that collides with too many.
-pub type Owners {
-  table: Table = Table(),
-  others: Map<Text, Holding> = Map(),
-  kept_by_last_sweep: Size = 0,
-}
-
-pub fn Owners.new() -> Owners { Owners {} }
+// An owner who has never held anything is the same as no owner.
+pub fn Owners.new() -> Owners { :one(Name(""), Holding {}) }
 
 pub fn Owners.get(self, owner: Str) -> Holding {
-  if @find(owner) is some(place) { @table.get(place) } else { @others.get(owner) else Holding {} }
-}
-
-inline fn Owners.find(self, owner: Str) -> Place? {
-  if naming.fits(owner) { @table.find(Name(owner)) } else { none }
+  match self {
+    :one(name, holding) => if name == Name(owner) { holding } else { Holding {} }
+    :several(crowd) => crowd.get(owner)
+  }
 }
 
 pub fn Owners.each(self, visit: fn(Str, Holding)) {
-  @table.each((name, holding) => visit(name.text(), holding))
-  for owner, holding in @others { visit(owner, holding) }
+  match self {
+    :one(name, holding) => visit(name.text(), holding)
+    :several(crowd) => crowd.each(visit)
+  }
 }
 
 // Adds `net` to what an owner holds. If that would leave less than nothing, it changes nothing and
 // returns false.
 pub inline fn Owners.change(edit self, owner: Str, net: Int, steps: Steps) -> Bool {
-  place = @find(owner) else return @change_outside_table(owner, net, steps)
-  before = @table.get(place)
-  held = before.held + net
-  if not @table.can_hold(held, steps.now) { return @outgrow(owner, place, held, steps) }
+  match edit self {
+    :several(crowd) => return crowd.change(owner, net, steps)
+    :one(name, holding) => {
+      if name == Name(owner) { return holding.change(net, steps) is not none }
+    }
+  }
 
-  after = before.after(held, steps)
-  @table.put(place, after)
-  if net < 0 { @table.remove_if(place, after.is_idle(steps)) }
-  true
+  if net > 0 { @add_to_one(owner, net, steps) }
+  net >= 0
+}
+
+fn Owners.add_to_one(edit self, owner: Str, amount: Int, steps: Steps) {
+  hint.no_inline()
+  :one(name, holding) = self else panic("the group has one owner")
+  arrival = Holding {}.after(amount, steps)
+  if holding.is_idle(steps) and naming.fits(owner) {
+    self = :one(Name(owner), arrival)
+    return
+  }
+
+  var crowd = Crowd()
+  if not holding.is_idle(steps) {
+    crowd.add(name.text(), holding.after(holding.held, steps), steps)
+  }
+
+  crowd.add(owner, arrival, steps)
+  self = :several(Box.of(crowd))
 }
 
 // Makes a change that `undo` can take back exactly, and returns the holding as it was. It changes
 // nothing and returns none if the owner would be short, or would have to be added or moved.
 pub inline fn Owners.change_in_place(edit self, owner: Str, net: Int, steps: Steps) -> Holding? {
-  place = @find(owner) else return @change_in_map(owner, net, steps)
-  before = @table.get(place)
-  if not @table.can_hold(before.held + net, steps.now) { return none }
-  @table.put(place, before.after(before.held + net, steps))
-  before
-}
-
-fn Owners.change_in_map(edit self, owner: Str, net: Int, steps: Steps) -> Holding? {
-  hint.no_inline()
-  edit holding = try @others.get(owner)
-  if holding.held + net < 0 { return none }
-  replace(edit holding, holding.after(holding.held + net, steps))
+  match edit self {
+    :one(name, holding) => if name == Name(owner) { holding.change(net, steps) } else { none }
+    :several(crowd) => crowd.change_in_place(owner, net, steps)
+  }
 }
 
 pub fn Owners.undo(edit self, owner: Str, before: Holding) {
-  if @find(owner) is some(place) { @table.put(place, before) } else { @others[owner] = before }
-}
-
-fn Owners.outgrow(edit self, owner: Str, place: Place, held: Int, steps: Steps) -> Bool {
-  hint.no_inline()
-  if held < 0 { return false }
-  after = @table.get(place).after(held, steps)
-  @table.remove_if(place, true)
-  @add(owner, after, steps)
-  true
-}
-
-fn Owners.change_outside_table(edit self, owner: Str, net: Int, steps: Steps) -> Bool {
-  hint.no_inline()
-  if not @others.is_empty() and edit @others.get(owner) is some(holding) {
-    if holding.held + net < 0 { return false }
-    holding = holding.after(holding.held + net, steps)
-    return true
+  match edit self {
+    :one(_, holding) => holding = before
+    :several(crowd) => crowd.undo(owner, before)
   }
-
-  if net > 0 { @add(owner, Holding {}.after(net, steps), steps) }
-  net >= 0
-}
-
-inline fn Owners.add(edit self, owner: Str, holding: Holding, steps: Steps) {
-  if naming.fits(owner) and holding.held <= u32.max_value() {
-    if @table.needs_room(steps.now) {
-      @table.make_room(steps, (name, evicted) => { @others[name.text()] = evicted })
-    }
-
-    if @table.insert(Name(owner), holding) { return }
-  }
-
-  @sweep_if_due(steps)
-  @others[owner] = holding
-}
-
-// Forgets the owners who hold nothing and have no share in either peak, so that short-lived ones
-// don't pile up. Waiting until the map has doubled keeps the cost per update constant.
-fn Owners.sweep_if_due(edit self, steps: Steps) {
-  if @others.size < 2 * @kept_by_last_sweep + sweep_slack { return }
-  @others.retain((_, holding) => not holding.is_idle(steps))
-  @others.shrink_to_fit()  // Otherwise each later sweep would pay for the map's largest size.
-  @kept_by_last_sweep = @others.size
 }
 
 // This is for claims and tests.
 pub fn Owners.holdings(self) -> List<Holding> {
-  var holdings = @others.values()
-  @table.each((_, holding) => holdings.push(holding))
-  holdings
+  match self {
+    :one(_, holding) => [holding]
+    :several(crowd) => crowd.holdings()
+  }
 }
 
 pub spec fn Owners.is_valid(self) -> Bool {
-  @table.is_valid() and every owner, _ in @others { @find(owner) is none }
+  match self {
+    :one(name, _) => name.is_valid()
+    :several(crowd) => crowd.is_valid()
+  }
 }

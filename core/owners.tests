@@ -1,48 +1,17 @@
 fn steps(now: Int, peak: Int) -> Steps { Steps { now, shared_peak: peak, group_peak: peak } }
 
-test "an owner who outgrows 32 bits leaves the table, and keeps its shares" {
+test "an only owner is replaced if it's idle, and otherwise joined" {
   var owners = Owners()
-  expect owners.change("ann", 1, steps(1, peak: 0)) and owners.change("bo", 7, steps(2, peak: 1))
-  expect owners.change("bo", Int(u32.max_value()) - 7, steps(3, peak: 2))
-  expect owners.others.is_empty()
+  expect owners.change("ann", 5, steps(1, peak: 0)) and owners.change("ann", -5, steps(2, peak: 0))
+  expect not owners.change("bo", -1, steps(3, peak: 0))
 
-  expect owners.change("bo", 1, steps(4, peak: 2)) and owners.others.keys() == ["bo"]
-  expect owners.get("bo").held == 1 << 32 and owners.get("bo").at_shared_peak(2) == 7
-  expect not owners.change("bo", -(1 << 32) - 1, steps(5, peak: 2))
-}
+  amount = each(4, 1 << 40)
+  expect owners.change("bo", amount, steps(3, peak: 0)) and owners is :one(..)
+  expect owners.change("bo", -amount, steps(4, peak: 3))
 
-test "the shares outlast more steps than fit in 32 bits" {
-  var owners = Owners()
-  for n, owner in ["ann", "bo", "cy"] { expect owners.change(owner, 5, steps(n + 1, peak: n)) }
-  expect owners.change("ann", -2, steps(4, peak: 3))
-
-  late = each((1 << 32) - 1, 1 << 32, (1 << 32) + 3, 1 << 50)
-  expect owners.change(each("bo", "dee"), 1, steps(late, peak: 3))
-  expect owners.change("cy", -5, steps(late + 1, peak: 3))
-  expect ["ann", "bo", "cy", "dee"].map(owner => owners.get(owner).at_shared_peak(3))
-    == [5, 5, 5, 0]
-  expect ["ann", "cy"].map(owner => owners.get(owner).at_shared_peak(late + 1)) == [3, 0]
-  expect owners.others.is_empty()
-}
-
-test "names that were chosen to collide are left to the map" {
-  // These all start their search in the first 32nd of the table.
-  names = List.filled_by(12_000, n => "{n}").filter(text => Name(text).hash() >> 59 == 0)
-  var owners = Owners()
-  for n, owner in names { expect owners.change(owner, 1 + n, steps(n + 1, peak: n)) }
-  expect owners.others.size > 100 and owners.holdings().size == names.size
-  for n, owner in names { expect owners.get(owner).held == 1 + n }
-}
-
-test "an owner who finds no slot in a rebuilt table is left to the map" {
-  names = List.filled_by(6000, n => "{n}").filter(text => Name(text).hash() >> 59 == 0)
-  var owners = Owners()
-  for n in 0..600 { expect owners.change("visitor {n}", 1, steps(1, peak: 0)) }
-  for owner in names { expect owners.change(owner, 1, steps(1, peak: 0)) }
-
-  // Shrinking the table squeezes the names together.
-  for n in 0..600 { expect owners.change("visitor {n}", -1, steps(2, peak: 0)) }
-  expect owners.change("late", 1, steps(1 << 40, peak: 0))
-  expect owners.holdings().size == names.size + 1
-  expect names.all(owner => owners.get(owner).held == 1)
+  late = each(5, 1 << 40)
+  newcomer = each("cy", "an owner with a long name")
+  expect owners.change(newcomer, 1, steps(late, peak: 3)) and owners is :several(_)
+  expect owners.get("bo").at_shared_peak(3) == amount and owners.get("bo").held == 0
+  expect owners.get(newcomer).held == 1 and owners.get("ann").is_idle(steps(late + 1, peak: 3))
 }

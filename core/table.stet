@@ -103,6 +103,10 @@ pub inline fn Table.get(self, place: Place) -> Holding {
   }
 }
 
+pub inline fn fits(holding: Holding) -> Bool {
+  (holding.held | holding.saved_for_shared_peak | holding.saved_for_group_peak) <= u32.max_value()
+}
+
 // Whether a slot can say that its owner came to hold this amount at this step.
 pub inline fn Table.can_hold(self, amount: Int, now: Step) -> Bool {
   0 <= amount <= u32.max_value() and now - @first_step <= u32.max_value()
@@ -196,6 +200,7 @@ pub spec fn Table.is_valid(self) -> Bool {
     and @size == @tags.sum(tags => tags[..lanes].count(tag => tag != free))
     and every at, slot in @slots {
       place = Place { bucket: at / lanes, lane: at % lanes }
-      @tags[place.bucket][place.lane] == free or @find(slot.name) == place
+      @tags[place.bucket][place.lane] == free
+        or (slot.name.is_valid() and @find(slot.name) == place)
     }
 }
