@@ -25,9 +25,13 @@ test "the shares outlast more steps than fit in 32 bits" {
   expect owners.others.is_empty()
 }
 
+// These all start their search in the first 32nd of the table.
+fn colliding_names(about: Int) -> List<Text> {
+  List.filled_by(32 * about, n => "{n}").filter(text => Name(text).hash() >> 59 == 0)
+}
+
 test "names that were chosen to collide are left to the map" {
-  // These all start their search in the first 32nd of the table.
-  names = List.filled_by(12_000, n => "{n}").filter(text => Name(text).hash() >> 59 == 0)
+  names = colliding_names(700)
   var owners = Crowd()
   for n, owner in names { expect owners.change(owner, 1 + n, steps(n + 1, peak: n)) }
   expect owners.others.size > 100 and owners.holdings().size == names.size
@@ -35,14 +39,13 @@ test "names that were chosen to collide are left to the map" {
 }
 
 test "an owner who finds no slot in a rebuilt table is left to the map" {
-  names = List.filled_by(6000, n => "{n}").filter(text => Name(text).hash() >> 59 == 0)
-  var owners = Crowd()
-  for n in 0..600 { expect owners.change("visitor {n}", 1, steps(1, peak: 0)) }
+  names = colliding_names(700)
+  var owners = Crowd { table: Table(2000) }
   for owner in names { expect owners.change(owner, 1, steps(1, peak: 0)) }
+  expect owners.others.is_empty()
 
-  // Shrinking the table squeezes the names together.
-  for n in 0..600 { expect owners.change("visitor {n}", -1, steps(2, peak: 0)) }
+  // So late a step calls for a rebuild, and a smaller table squeezes the names together.
   expect owners.change("late", 1, steps(1 << 40, peak: 0))
-  expect owners.holdings().size == names.size + 1
+  expect owners.others.size > 100 and owners.holdings().size == names.size + 1
   expect names.all(owner => owners.get(owner).held == 1)
 }

@@ -15,13 +15,13 @@ const lanes = 15
 // its bits, which tells later lookups to try the next bucket too.
 const marks = lanes
 const free = u8(0)
-const max_probes = 8
+const max_probes = 32
 
 // How many of each bucket's slots are used on average: after a rebuild, at most after a sweep, and
 // when the next sweep is due.
-const used_after_rebuild = 9
-const used_after_sweep = 11
-const used_when_full = 13
+const used_after_rebuild = 8
+const used_after_sweep = 10
+const used_when_full = 12
 
 // Marks are only cleared by a rebuild, so one is due when each bucket has had this many arrivals.
 const arrivals_between_rebuilds = 100
@@ -64,6 +64,10 @@ pub data Place { bucket: Int, lane: Int }
 
 inline fn tag_of(hash: u64) -> u8 { max(u8.wrap(hash >> 8), 1) }
 inline fn mark_of(hash: u64) -> u8 { u8(1) << Int(hash & 7) }
+
+// A name takes the first free lane from this one on, if there is any.
+inline fn lane_of(hash: u64) -> Int { (Int(u8.wrap(hash >> 16)) * (lanes - 2)) >> 8 }
+
 inline fn Table.home_of(self, hash: u64) -> Int { Int.wrap(hash.mul_high(u64(@tags.size))) }
 
 inline fn Table.after(self, bucket: Int) -> Int {
@@ -77,6 +81,12 @@ inline fn lanes_with(tags: [u8; 16], tag: u8) -> u64 {
 pub inline fn Table.find(self, name: Name) -> Place? {
   hash = name.hash()
   var bucket = @home_of(hash)
+
+  // The name is probably in one of these two cache lines, so they needn't wait for the tags.
+  likely = bucket * lanes + lane_of(hash)
+  @slots.prefetch(likely)
+  @slots.prefetch(likely + 2)
+
   for _ in 0..max_probes {
     tags = try @tags.get(bucket)
     var matches = lanes_with(tags, tag_of(hash))
@@ -134,7 +144,8 @@ pub inline fn Table.insert(edit self, name: Name, holding: Holding) -> Bool {
   for _ in 0..max_probes {
     vacant = lanes_with(@tags[bucket], free)
     if vacant != 0 {
-      place = Place { bucket, lane: masks.first_set_bit(vacant) }
+      later = (vacant >> lane_of(hash)) << lane_of(hash)
+      place = Place { bucket, lane: masks.first_set_bit(if later != 0 { later } else { vacant }) }
       @tags[bucket][place.lane] = tag_of(hash)
       @slots[bucket * lanes + place.lane].name = name
       @put(place, holding)
