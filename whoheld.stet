@@ -6,7 +6,8 @@
 pub module
 
 import ./core/batch { Nets, net_in, net_of_all, net_of_owner, sum_of_nets }
-import ./core/group as grouping { Group }
+import ./core/breakdown
+import ./core/group { Group }
 import ./core/groups { Groups }
 import ./core/in_order
 import ./core/peak as peaks
@@ -16,7 +17,7 @@ pub type Step = peaks.Step
 pub type When = peaks.When
 pub type Peak = peaks.Peak
 pub type Change = batch.Change  // :gain(group, owner, amount) or :release(group, owner, amount)
-pub type Share = grouping.Share
+pub type Share = breakdown.Share
 
 pub data GroupPeak { group: Text, peak: Peak }
 
@@ -188,12 +189,10 @@ pub fn Tracker.shares_at_peak(self) -> List<Share> {
       == (share.amount > 0 and share.amount == @held_at_peak(share.group, share.owner))
   }
 
-  var shares = List<Share>()
-  for group, members in @groups.by_name {
-    shares.append(members.shares_at_shared_peak(group, @peak.when.step))
-  }
-
-  largest_first(shares)
+  var groups = List<(Str, read Group)>()
+  for name, members in @groups.by_name { groups.push((name, members)) }
+  groups.sort_by(((name, _)) => name)
+  breakdown.of(groups, holding => holding.at_shared_peak(@peak.when.step))
 }
 
 // Who held a group's own peak, listed in the same way.
@@ -207,16 +206,7 @@ pub fn Tracker.shares_at_group_peak(self, group: Str) -> List<Share> {
   }
 
   members = @groups.get(group) else return []
-  largest_first(members.shares_at_own_peak(group))
-}
-
-// Equal shares go by name, so that a report doesn't depend on the order within a batch.
-fn largest_first(take shares: List<Share>) -> List<Share> {
-  tested claim result.sum(share => share.amount) == (old shares).sum(share => share.amount)
-  tested claim every share: Share { result.has(share) == (old shares).has(share) }
-
-  shares.sort_by(share => (-share.amount, share.group[..], share.owner[..]))
-  shares
+  breakdown.of([(group, members)], holding => holding.at_group_peak(members.peak.when.step))
 }
 
 // The own peak of each group that has ever held anything, with the highest first.

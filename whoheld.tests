@@ -167,3 +167,15 @@ test "a batch that's refused at its last change leaves no trace of the others" {
   expect tracker.apply(changes) fails
   expect tracker == before
 }
+
+test "equal shares go by bytes, whatever the names' lengths and however they're kept" {
+  owners = ["", "\0", "a", "a\0", "a name of over 16 bytes", "ab", "é"]
+  amount = each(1, 1 << 40)
+  var tracker = Tracker()
+  for group in ["web", "a group with a long name"] {
+    for owner in reverse owners { tracker.gain(group, owner, amount) }
+  }
+
+  expect tracker.shares_at_peak().map(share => "{share.group}/{share.owner}")
+    == ["a group with a long name", "web"].flat_map(group => owners.map(owner => "{group}/{owner}"))
+}

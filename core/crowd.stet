@@ -2,7 +2,8 @@
 
 import hint
 import ./holding { Holding, Steps }
-import ./name as naming { Name }
+import ./name as naming { Name, Spellings }
+import ./peak { Amount }
 import ./table { Place, Table }
 
 // A few idle owners aren't worth a sweep.
@@ -26,9 +27,19 @@ inline fn Crowd.find(self, owner: Str) -> Place? {
   if naming.fits(owner) { @table.find(Name(owner)) } else { none }
 }
 
-pub fn Crowd.each(self, visit: fn(Str, Holding)) {
-  @table.each((name, holding) => visit(name.text(), holding))
-  for owner, holding in @others { visit(owner, holding) }
+pub inline fn Crowd.each_share(
+  self,
+  edit spellings: Spellings,
+  amount_of: pure fn(Holding) -> Amount,
+  visit: fn(Name, Amount),
+) {
+  @table.each((name, holding) => {
+    if amount_of(holding) > 0 { visit(name, amount_of(holding)) }
+  })
+
+  for owner, holding in @others {
+    if amount_of(holding) > 0 { visit(spellings.add(owner), amount_of(holding)) }
+  }
 }
 
 // Adds `net` to what an owner holds. If that would leave less than nothing, it changes nothing and

@@ -5,10 +5,7 @@ import ./holding { Holding, Steps }
 import ./owners { Owners }
 import ./peak { Amount, Peak, Step, When }
 
-pub type Group { pub readonly total: Amount, pub readonly peak: Peak, owners: Owners }
-
-// What one owner held at a peak.
-pub data Share { group: Text, owner: Text, amount: Amount }
+pub type Group { pub readonly total: Amount, pub readonly peak: Peak, pub readonly owners: Owners }
 
 pub fn Group.new() -> Group { Group { total: 0, peak: Peak {}, owners: Owners() } }
 
@@ -20,25 +17,6 @@ pub fn Group.held_at_own_peak(self, owner: Str) -> Amount {
 
 pub fn Group.held_at_shared_peak(self, owner: Str, shared_peak: Step) -> Amount {
   @owners.get(owner).at_shared_peak(shared_peak)
-}
-
-// A group doesn't store its own name, so the caller passes the one to put in the shares.
-pub fn Group.shares_at_own_peak(self, group: Str) -> List<Share> {
-  @shares(group, holding => holding.at_group_peak(@peak.when.step))
-}
-
-pub fn Group.shares_at_shared_peak(self, group: Str, shared_peak: Step) -> List<Share> {
-  @shares(group, holding => holding.at_shared_peak(shared_peak))
-}
-
-fn Group.shares(self, group: Str, amount_of: pure fn(Holding) -> Amount) -> List<Share> {
-  var shares = List<Share>()
-  @owners.each((owner, holding) => {
-    amount = amount_of(holding)
-    if amount > 0 { shares.push(Share { group, owner, amount }) }
-  })
-
-  shares
 }
 
 // Changes what one owner holds. If that would leave less than nothing, it changes nothing and

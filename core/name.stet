@@ -41,4 +41,19 @@ inline fn Name.unpack(self) -> Text? {
   try bytes[..size].utf8()
 }
 
+// Keeps texts that aren't packed, and gives each a Name to stand for it. Those start with padding
+// too.
+pub type Spellings { texts: List<Text> = [] }
+
+pub fn Spellings.new() -> Spellings { Spellings {} }
+
+pub fn Spellings.add(edit self, text: Str) -> Name {
+  @texts.push(text)
+  Name { low: 0, high: u64(@texts.size) }
+}
+
+pub inline fn Spellings.text(self, name: Name) -> Text {
+  if name.low == 0 and name.high != 0 { @texts[Int(name.high) - 1] } else { name.text() }
+}
+
 pub spec fn Name.is_valid(self) -> Bool { @unpack() is some(text) and Name(text) == self }

@@ -4,7 +4,8 @@
 import hint
 import ./crowd { Crowd }
 import ./holding { Holding, Steps }
-import ./name as naming { Name }
+import ./name as naming { Name, Spellings }
+import ./peak { Amount }
 
 pub type Owners = one(Name, Holding) | several(Box<Crowd>)
 
@@ -18,10 +19,18 @@ pub fn Owners.get(self, owner: Str) -> Holding {
   }
 }
 
-pub fn Owners.each(self, visit: fn(Str, Holding)) {
+// Visits each owner whose amount isn't 0.
+pub inline fn Owners.each_share(
+  self,
+  edit spellings: Spellings,
+  amount_of: pure fn(Holding) -> Amount,
+  visit: fn(Name, Amount),
+) {
   match self {
-    :one(name, holding) => visit(name.text(), holding)
-    :several(crowd) => crowd.each(visit)
+    :one(name, holding) => {
+      if amount_of(holding) > 0 { visit(name, amount_of(holding)) }
+    }
+    :several(crowd) => crowd.each_share(edit spellings, amount_of, visit)
   }
 }
 
