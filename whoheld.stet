@@ -67,8 +67,10 @@ pub fn Tracker.new() -> Tracker {
   Tracker { groups: Groups(), total: 0, peak: Peak {}, step: 0 }
 }
 
+// The three updates say `simd` so as to get a version for newer processors, with cheaper shifts.
+
 // Adds to what an owner holds. If that sets a record, the record keeps `time`.
-pub fn Tracker.gain(edit self, group: Str, owner: Str, amount: Amount, time: Moment? = none)
+pub simd fn Tracker.gain(edit self, group: Str, owner: Str, amount: Amount, time: Moment? = none)
     fails Refusal {
   tested claim fails == (old @total + amount > Int.max_value())
   tested claim if fails { identical(self, old self) }
@@ -78,35 +80,37 @@ pub fn Tracker.gain(edit self, group: Str, owner: Str, amount: Amount, time: Mom
 
   if amount > Int.max_value() - @total { fail :total_too_large }
   position = @groups.find_or_add(group)
-  _ = @change(position, owner, amount, time)
+  now = When { step: @step + 1, time }
+  edit members = @groups.at(position)
+  members.gain(owner, amount, now.step, @peak.when.step)
+  members.end_update(now)
+  @step = now.step
+  @total += amount
+  @peak.observe(@total, now)
 }
 
 // Takes from what an owner holds.
-pub fn Tracker.release(edit self, group: Str, owner: Str, amount: Amount) fails Refusal {
+pub simd fn Tracker.release(edit self, group: Str, owner: Str, amount: Amount) fails Refusal {
   tested claim fails == (amount > (old self).held(group, owner))
   tested claim if fails { identical(self, old self) }
   tested claim if succeeds {
     @differs_by(old self, group, owner, -amount) and @follows(old self, none)
   }
 
-  if amount == 0 { return @gain(group, owner, 0) }
-  if @groups.find(group) is some(position) and @change(position, owner, -amount, none) { return }
-  fail :not_held(Shortfall { group, owner, short_by: amount - @held(group, owner) })
-}
+  if amount == 0 { return @gain(group, owner, 0) }  // This is accepted even in a new group.
+  is_done = @groups.find(group) is some(position)
+    and @groups.at(position).release(owner, amount, @step + 1, @peak.when.step)
+  if not is_done {
+    fail :not_held(Shortfall { group, owner, short_by: amount - @held(group, owner) })
+  }
 
-// Returns false, and changes nothing, if the owner would be left with less than nothing.
-inline fn Tracker.change(edit self, position: Int, owner: Str, net: Int, time: Moment?) -> Bool {
-  now = When { step: @step + 1, time }
-  if not @groups.at(position).change(owner, net, now, @peak.when.step) { return false }
-  @step = now.step
-  @total += net
-  if net > 0 { @peak = @peak.after(@total, now) }
-  true
+  @step += 1
+  @total -= amount
 }
 
 // Makes several changes at one moment, or refuses them all. Only their end result is judged, so an
 // amount can move between owners without setting a false record, and their order doesn't matter.
-pub fn Tracker.apply(edit self, changes: [Change], time: Moment? = none) fails Refusal {
+pub simd fn Tracker.apply(edit self, changes: [Change], time: Moment? = none) fails Refusal {
   tested claim succeeds == (old self).can_accept(changes)
   tested claim if fails { identical(self, old self) }
   tested claim if succeeds {
@@ -118,7 +122,7 @@ pub fn Tracker.apply(edit self, changes: [Change], time: Moment? = none) fails R
     else apply_nets(edit @groups, changes, @total, now, @peak.when.step)
   @step = now.step
   @total = total
-  @peak = @peak.after(@total, now)
+  @peak.observe(@total, now)
 }
 
 // Judges a batch by what each owner gains in all, and makes it unless it's refused. Returns the

@@ -7,9 +7,9 @@ pub type Change = gain(Text, Text, Amount) | release(Text, Text, Amount)
 
 // Returns the group, the owner, and what the owner gains, which is negative for a release.
 pub inline fn Change.parts(self) -> (Str, Str, Int) {
-  sign = 2 * Int(self is :gain(..)) - 1  // A branch here would be hard to predict.
   match self {
-    :gain(group, owner, amount) | :release(group, owner, amount) => (group, owner, sign * amount)
+    :gain(group, owner, amount) => (group, owner, amount)
+    :release(group, owner, amount) => (group, owner, -amount)
   }
 }
 

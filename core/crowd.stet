@@ -1,6 +1,6 @@
-// The holdings of a group that has had several owners, by name.
+// The holdings of a group that has had several owners, by name. Owners, in owners.stet, says what
+// each of the methods does.
 
-import hint
 import ./holding { Holding, Steps }
 import ./name as naming { Name, Spellings }
 import ./peak { Amount }
@@ -42,32 +42,18 @@ pub inline fn Crowd.each_share(
   }
 }
 
-// Adds `net` to what an owner holds. If that would leave less than nothing, it changes nothing and
-// returns false.
-pub inline fn Crowd.change(edit self, owner: Str, net: Int, steps: Steps) -> Bool {
-  place = @find(owner) else return @change_outside_table(owner, net, steps)
-  before = @table.get(place)
-  held = before.held + net
-  if not @table.can_hold(held, steps.now) { return @outgrow(owner, place, held, steps) }
-
-  after = before.after(held, steps)
-  @table.put(place, after)
-  if net < 0 { @table.remove_if(place, after.is_idle(steps)) }
-  true
+pub inline fn Crowd.change_quickly(
+  edit self,
+  owner: Name,
+  net: Int,
+  steps: Steps,
+  may_forget: Bool,
+) -> Holding? {
+  @table.change(try @table.find_at_once(owner), net, steps, may_forget)
 }
 
-// Makes a change that `undo` can take back exactly, and returns the holding as it was. It changes
-// nothing and returns none if the owner would be short, or would have to be added or moved.
-pub inline fn Crowd.change_in_place(edit self, owner: Str, net: Int, steps: Steps) -> Holding? {
-  place = @find(owner) else return @change_in_map(owner, net, steps)
-  before = @table.get(place)
-  if not @table.can_hold(before.held + net, steps.now) { return none }
-  @table.put(place, before.after(before.held + net, steps))
-  before
-}
-
-fn Crowd.change_in_map(edit self, owner: Str, net: Int, steps: Steps) -> Holding? {
-  hint.no_inline()
+pub fn Crowd.change_in_place(edit self, owner: Str, net: Int, steps: Steps) -> Holding? {
+  if @find(owner) is some(place) { return @table.change(place, net, steps, may_forget: false) }
   edit holding = try @others.get(owner)
   holding.change(net, steps)
 }
@@ -76,23 +62,21 @@ pub fn Crowd.undo(edit self, owner: Str, before: Holding) {
   if @find(owner) is some(place) { @table.put(place, before) } else { @others[owner] = before }
 }
 
-fn Crowd.outgrow(edit self, owner: Str, place: Place, held: Int, steps: Steps) -> Bool {
-  hint.no_inline()
-  if held < 0 { return false }
-  after = @table.get(place).after(held, steps)
-  @table.remove_if(place, true)
-  @add(owner, after, steps)
-  true
-}
+pub fn Crowd.change(edit self, owner: Str, net: Int, steps: Steps) -> Bool {
+  var holding = Holding {}
+  if @find(owner) is some(place) {
+    if @table.change(place, net, steps, may_forget: true) is not none { return true }
 
-fn Crowd.change_outside_table(edit self, owner: Str, net: Int, steps: Steps) -> Bool {
-  hint.no_inline()
-  if not @others.is_empty() and edit @others.get(owner) is some(holding) {
-    return holding.change(net, steps) is not none
+    // Unless the owner is short, it has outgrown its slot.
+    holding = @table.get(place)
+    @table.remove_if(place, holding.held + net >= 0)
+  } else if not @others.is_empty() and edit @others.get(owner) is some(other) {
+    return other.change(net, steps) is not none
   }
 
-  if net > 0 { @add(owner, Holding {}.after(net, steps), steps) }
-  net >= 0
+  if holding.change(net, steps) is none { return false }
+  if not holding.is_idle(steps) { @add(owner, holding, steps) }
+  true
 }
 
 // Adds an owner who isn't here, and whose holding has changed in this step.
@@ -100,6 +84,7 @@ pub inline fn Crowd.add(edit self, owner: Str, holding: Holding, steps: Steps) {
   if naming.fits(owner) and table.fits(holding) {
     if @table.needs_room(steps.now) {
       @table.make_room(steps, (name, evicted) => { @others[name.text()] = evicted })
+      @sweep_if_due(steps)
     }
 
     if @table.insert(Name(owner), holding) { return }

@@ -2,6 +2,7 @@
 
 import ./batch { Nets }
 import ./holding { Holding, Steps }
+import ./name { Name }
 import ./owners { Owners }
 import ./peak { Amount, Peak, Step, When }
 
@@ -19,16 +20,32 @@ pub fn Group.held_at_shared_peak(self, owner: Str, shared_peak: Step) -> Amount 
   @owners.get(owner).at_shared_peak(shared_peak)
 }
 
-// Changes what one owner holds. If that would leave less than nothing, it changes nothing and
-// returns false. The caller has checked that the total will fit.
-pub inline fn Group.change(edit self, owner: Str, net: Int, now: When, shared_peak: Step) -> Bool {
-  if not @owners.change(owner, net, @steps(now.step, shared_peak)) { return false }
-  @total += net
-  if net > 0 { @peak = @peak.after(@total, now) }
-  true
+// Here and below, the caller has checked that the total will fit.
+pub inline fn Group.gain(edit self, owner: Str, amount: Amount, now: Step, shared_peak: Step) {
+  steps = @steps(now, shared_peak)
+  if @owners.change_quickly(Name(owner), amount, steps, may_forget: false) is none {
+    _ = @owners.change(owner, amount, steps)
+  }
+
+  @total += amount
 }
 
-// Makes part of a batch, as Owners.change_in_place does. The peak is left to `end_batch`.
+// Returns false, and changes nothing, if the owner holds less than this.
+pub inline fn Group.release(
+  edit self,
+  owner: Str,
+  amount: Amount,
+  now: Step,
+  shared_peak: Step,
+) -> Bool {
+  steps = @steps(now, shared_peak)
+  is_done = @owners.change_quickly(Name(owner), -amount, steps, may_forget: true) is not none
+    or @owners.change(owner, -amount, steps)
+  if is_done { @total -= amount }
+  is_done
+}
+
+// Makes a change that `undo` can take back, as Owners.change_in_place does.
 pub inline fn Group.change_in_place(
   edit self,
   owner: Str,
@@ -36,7 +53,9 @@ pub inline fn Group.change_in_place(
   now: Step,
   shared_peak: Step,
 ) -> Holding? {
-  before = try @owners.change_in_place(owner, net, @steps(now, shared_peak))
+  steps = @steps(now, shared_peak)
+  before = @owners.change_quickly(Name(owner), net, steps, may_forget: false)
+    else try @owners.change_in_place(owner, net, steps)
   @total += net
   before
 }
@@ -46,13 +65,8 @@ pub fn Group.undo(edit self, owner: Str, net: Int, before: Holding) {
   @total -= net
 }
 
-// Makes part of a batch, once it's sure to be accepted. The peak is left to `end_batch`.
-pub fn Group.gain_in_batch(edit self, owner: Str, amount: Amount, now: Step, shared_peak: Step) {
-  _ = @owners.change(owner, amount, @steps(now, shared_peak))
-  @total += amount
-}
-
-pub fn Group.end_batch(edit self, now: When) { @peak = @peak.after(@total, now) }
+// None of the changes above looks for a new peak, since it may be only part of a batch.
+pub inline fn Group.end_update(edit self, now: When) { @peak.observe(@total, now) }
 
 // Changes what several owners hold at once, and only then looks for a new peak. The caller has
 // checked that the changes can be accepted.
@@ -67,7 +81,7 @@ pub fn Group.change_all(edit self, nets: Nets, now: When, shared_peak: Step) {
   }
 
   @total = Amount(total)
-  @peak = @peak.after(@total, now)
+  @end_update(now)
 }
 
 inline fn Group.steps(self, now: Step, shared_peak: Step) -> Steps {

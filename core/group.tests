@@ -1,3 +1,10 @@
+fn Group.change(edit self, owner: Str, net: Int, now: When, shared_peak: Step) -> Bool {
+  if net < 0 { return @release(owner, -net, now.step, shared_peak) }
+  @gain(owner, net, now.step, shared_peak)
+  @end_update(now)
+  true
+}
+
 test "a group remembers who held its peak, and a tie doesn't replace it" {
   var group = Group()
   expect group.change("ann", 5, When { step: 1 }, shared_peak: 0)

@@ -1,6 +1,8 @@
 // A tracker's groups. None is ever removed, so each keeps its position.
 
+import hint
 import ./group { Group }
+import ./name as naming { Name }
 import ./shortcuts { Shortcuts }
 
 pub type Groups { pub readonly by_name: Map<Text, Group>, shortcuts: Shortcuts }
@@ -8,7 +10,13 @@ pub type Groups { pub readonly by_name: Map<Text, Group>, shortcuts: Shortcuts }
 pub fn Groups.new() -> Groups { Groups { by_name: Map(), shortcuts: Shortcuts() } }
 
 pub inline fn Groups.find(self, name: Str) -> Int? {
-  @shortcuts.find(name) else @by_name.position(name)
+  @shortcuts.find_at_once(Name(name)) else @search(name)
+}
+
+fn Groups.search(self, name: Str) -> Int? {
+  hint.no_inline()
+  hint.cold_path()
+  (if naming.fits(name) { @shortcuts.find(Name(name)) } else { none }) else @by_name.position(name)
 }
 
 pub inline fn Groups.find_or_add(edit self, name: Str) -> Int { @find(name) else @add(name) }

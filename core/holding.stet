@@ -9,7 +9,7 @@ import ./peak { Amount, Step }
 // The defaults are for an owner who has never held anything.
 pub data Holding {
   held: Amount = 0,
-  changed: Step = 0,
+  changed: Int = 0,
   saved_for_shared_peak: Amount = 0,
   saved_for_group_peak: Amount = 0,
 }

@@ -69,13 +69,13 @@ fn finish(edit groups: Groups, changes: [Change], log: [Holding?], now: When, sh
   for at, change in changes {
     if log[at] is none and change is :gain(group, owner, amount) {
       position = groups.find_or_add(group)
-      groups.at(position).gain_in_batch(owner, amount, now.step, shared_peak)
+      groups.at(position).gain(owner, amount, now.step, shared_peak)
     }
   }
 
   for change in changes {
     if change is :gain(group, _, _) and groups.find(group) is some(position) {
-      groups.at(position).end_batch(now)
+      groups.at(position).end_update(now)
     }
   }
 }

@@ -1,6 +1,7 @@
 // A short name, packed into two words so that it can be hashed, compared and kept without a Text.
 
 pub const max_size = 16
+const golden_ratio: u64 = 0x9e37_79b9_7f4a_7c15
 
 // The bytes are inverted and then padded with zeros. UTF-8 has no byte 0xff, so the padding can't
 // be taken for part of a name.
@@ -14,7 +15,7 @@ pub inline fn Name.new(text: Str) -> Name {
   bytes = text.bytes
   if 8 < bytes.size <= max_size {
     last = bytes.load_le64(bytes.size - 8)
-    return Name { low: ~bytes.load_le64(0), high: ~last >> (8 * (max_size - bytes.size)) }
+    return Name { low: ~bytes.load_le64(0), high: ~last >> ((-8 * bytes.size) & 63) }
   }
 
   if bytes.size > max_size { return too_long }
@@ -27,8 +28,8 @@ pub inline fn fits(text: Str) -> Bool { text.size <= max_size }
 // This is the same in every run, so anyone can choose names that collide. A table that uses it has
 // to limit its search, and leave the names that don't fit to a Map.
 pub inline fn Name.hash(self) -> u64 {
-  (a, b) = (@low ^ 0x243f_6a88_85a3_08d3, @high ^ 0x1319_8a2e_0370_7344)
-  ((a *% b) ^ a.mul_high(b)) *% 0x9e37_79b9_7f4a_7c15
+  both = (@low *% golden_ratio) ^ @high
+  (both *% golden_ratio) ^ both.mul_high(golden_ratio)
 }
 
 pub fn Name.text(self) -> Text { @unpack() else panic("a name is packed from a text") }

@@ -7,7 +7,7 @@ import ./holding { Holding, Steps }
 import ./name as naming { Name, Spellings }
 import ./peak { Amount }
 
-pub type Owners = one(Name, Holding) | several(Box<Crowd>)
+pub type Owners = one(Name, Holding) | several(Crowd)
 
 // An owner who has never held anything is the same as no owner.
 pub fn Owners.new() -> Owners { :one(Name(""), Holding {}) }
@@ -34,9 +34,26 @@ pub inline fn Owners.each_share(
   }
 }
 
+// Makes the usual sort of change without a call, and returns the holding as it was. It may instead
+// change nothing and return none. With `may_forget`, an owner who is left idle may be removed, and
+// otherwise `undo` can take the change back.
+pub inline fn Owners.change_quickly(
+  edit self,
+  owner: Name,
+  net: Int,
+  steps: Steps,
+  may_forget: Bool,
+) -> Holding? {
+  match edit self {
+    :one(name, holding) => if name == owner { holding.change(net, steps) } else { none }
+    :several(crowd) => crowd.change_quickly(owner, net, steps, may_forget)
+  }
+}
+
 // Adds `net` to what an owner holds. If that would leave less than nothing, it changes nothing and
 // returns false.
-pub inline fn Owners.change(edit self, owner: Str, net: Int, steps: Steps) -> Bool {
+pub fn Owners.change(edit self, owner: Str, net: Int, steps: Steps) -> Bool {
+  hint.no_inline()
   match edit self {
     :several(crowd) => return crowd.change(owner, net, steps)
     :one(name, holding) => {
@@ -49,7 +66,6 @@ pub inline fn Owners.change(edit self, owner: Str, net: Int, steps: Steps) -> Bo
 }
 
 fn Owners.add_to_one(edit self, owner: Str, amount: Int, steps: Steps) {
-  hint.no_inline()
   :one(name, holding) = self else panic("the group has one owner")
   arrival = Holding {}.after(amount, steps)
   if holding.is_idle(steps) and naming.fits(owner) {
@@ -63,12 +79,13 @@ fn Owners.add_to_one(edit self, owner: Str, amount: Int, steps: Steps) {
   }
 
   crowd.add(owner, arrival, steps)
-  self = :several(Box.of(crowd))
+  self = :several(crowd)
 }
 
 // Makes a change that `undo` can take back exactly, and returns the holding as it was. It changes
 // nothing and returns none if the owner would be short, or would have to be added or moved.
-pub inline fn Owners.change_in_place(edit self, owner: Str, net: Int, steps: Steps) -> Holding? {
+pub fn Owners.change_in_place(edit self, owner: Str, net: Int, steps: Steps) -> Holding? {
+  hint.no_inline()
   match edit self {
     :one(name, holding) => if name == Name(owner) { holding.change(net, steps) } else { none }
     :several(crowd) => crowd.change_in_place(owner, net, steps)

@@ -1,5 +1,7 @@
 // The highest that a total has been, and when it first got there.
 
+import hint
+
 pub type Amount = Int where it >= 0
 
 // Accepted updates are numbered from 1. Step 0 is the start, when nobody holds anything.
@@ -10,13 +12,21 @@ pub data When { step: Step = 0, time: Moment? = none }
 
 pub data Peak { amount: Amount = 0, when: When = When {} }
 
-// Returns the peak once a new total is taken into account. A tie keeps the earlier moment.
-pub fn Peak.after(self, total: Amount, now: When) -> Peak {
-  claim result.amount == max(@amount, total)
-  claim result.when == if total <= @amount { @when } else { now }
+// Takes a new total into account. A tie keeps the earlier moment.
+pub inline fn Peak.observe(edit self, total: Amount, now: When) {
+  claim @amount == max(old @amount, total)
+  claim @when == if total <= old @amount { old @when } else { now }
 
-  if total > @amount { Peak { amount: total, when: now } } else { self }
+  if total > @amount {
+    hint.cold_path()  // Otherwise every update would rewrite the whole peak, to save a branch.
+    self = Peak { amount: total, when: now }
+  }
 }
 
-expect Peak { amount: 5 }.after(6, When { step: 1 }) == Peak { amount: 6, when: When { step: 1 } }
-expect Peak { amount: 5 }.after(5, When { step: 1 }) == Peak { amount: 5 }
+test "only a higher total is a new peak" {
+  var peak = Peak { amount: 5 }
+  peak.observe(5, When { step: 1 })
+  expect peak == Peak { amount: 5 }
+  peak.observe(6, When { step: 2 })
+  expect peak == Peak { amount: 6, when: When { step: 2 } }
+}

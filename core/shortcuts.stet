@@ -16,16 +16,22 @@ pub type Shortcuts {
 
 pub fn Shortcuts.new() -> Shortcuts { Shortcuts {} }
 
-pub inline fn Shortcuts.find(self, text: Str) -> Int? {
-  if not naming.fits(text) { return none }
-  name = Name(text)
+pub inline fn Shortcuts.find_at_once(self, name: Name) -> Int? {
+  @find_in_cell(name, @home_of(name))
+}
+
+pub fn Shortcuts.find(self, name: Name) -> Int? {
   home = @home_of(name)
   for at in home..home + max_probes {
-    position = try @cells.get(at)
-    if (try @names.get(position)) == name { return position }
+    if @find_in_cell(name, at) is some(position) { return position }
   }
 
   none
+}
+
+inline fn Shortcuts.find_in_cell(self, name: Name, at: Int) -> Int? {
+  position = try @cells.get(at)
+  if (try @names.get(position)) == name { position } else { none }
 }
 
 // Gives a name the next position.

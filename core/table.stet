@@ -78,15 +78,25 @@ inline fn lanes_with(tags: [u8; 16], tag: u8) -> u64 {
   u64(masks.bitmask_x16(lane => tags[lane] == tag)) & ((1 << lanes) - 1)
 }
 
-pub inline fn Table.find(self, name: Name) -> Place? {
+// Only tries the first slot that a name could be in, which is nearly always the right one.
+pub inline fn Table.find_at_once(self, name: Name) -> Place? {
   hash = name.hash()
-  var bucket = @home_of(hash)
+  bucket = @home_of(hash)
 
   // The name is probably in one of these two cache lines, so they needn't wait for the tags.
   likely = bucket * lanes + lane_of(hash)
   @slots.prefetch(likely)
   @slots.prefetch(likely + 2)
 
+  matches = lanes_with(try @tags.get(bucket), tag_of(hash))
+  if matches == 0 { return none }
+  lane = masks.first_set_bit(matches)
+  if @slots[bucket * lanes + lane].name == name { Place { bucket, lane } } else { none }
+}
+
+pub fn Table.find(self, name: Name) -> Place? {
+  hash = name.hash()
+  var bucket = @home_of(hash)
   for _ in 0..max_probes {
     tags = try @tags.get(bucket)
     var matches = lanes_with(tags, tag_of(hash))
@@ -117,9 +127,26 @@ pub inline fn fits(holding: Holding) -> Bool {
   (holding.held | holding.saved_for_shared_peak | holding.saved_for_group_peak) <= u32.max_value()
 }
 
-// Whether a slot can say that its owner came to hold this amount at this step.
-pub inline fn Table.can_hold(self, amount: Int, now: Step) -> Bool {
-  0 <= amount <= u32.max_value() and now - @first_step <= u32.max_value()
+// Adds `net` to an amount, and returns the holding as it was. It changes nothing and returns none
+// if the slot can't hold the result.
+pub inline fn Table.change(
+  edit self,
+  place: Place,
+  net: Int,
+  steps: Steps,
+  may_forget: Bool,
+) -> Holding? {
+  before = @get(place)
+  held = try u32.of(before.held + net)
+  changed = try u32.of(steps.now - @first_step)
+  after = before.after(held, steps)
+  edit slot = @slots[place.bucket * lanes + place.lane]
+  slot.held = held
+  slot.changed = changed
+  slot.saved_for_shared_peak = u32(after.saved_for_shared_peak)
+  slot.saved_for_group_peak = u32(after.saved_for_group_peak)
+  if may_forget { @remove_if(place, after.is_idle(steps)) }
+  before
 }
 
 pub inline fn Table.put(edit self, place: Place, holding: Holding) {
@@ -177,7 +204,7 @@ pub inline fn Table.needs_room(self, now: Step) -> Bool {
 }
 
 inline fn Table.is_worn(self, now: Step) -> Bool {
-  @arrivals >= arrivals_between_rebuilds * @tags.size or not @can_hold(0, now)
+  @arrivals >= arrivals_between_rebuilds * @tags.size or now - @first_step > u32.max_value()
 }
 
 // Forgets the owners who are idle, and resizes the table if that leaves it too full. An owner who
