@@ -169,7 +169,8 @@ test "a batch that's refused at its last change leaves no trace of the others" {
 }
 
 test "equal shares go by bytes, whatever the names' lengths and however they're kept" {
-  owners = ["", "\0", "a", "a\0", "a name of over 16 bytes", "ab", "é"]
+  longest = each("a name of over 16 bytes", "a 16-byte name..")
+  owners = ["", "\0", "a", "a\0", longest, "ab", "\u{7f}", "é"]
   amount = each(1, 1 << 40)
   var tracker = Tracker()
   for group in ["web", "a group with a long name"] {

@@ -24,24 +24,36 @@ pub fn of(groups: [(Str, read Group)], amount_of: pure fn(Holding) -> Amount) ->
   }
 
   rows.sort_by_int(row => -row.amount)  // This is stable, so it keeps the groups in order.
+
+  // That leaves the ties within a group. Packed names can be compared as they are.
+  are_all_packed = spellings.is_empty()
+  ties = ties_in(rows)
+  if are_all_packed {
+    for (start, end) in ties { rows[start..end].sort_by(row => row.owner.sort_key()) }
+  }
+
   var shares = rows.map(row => Share {
     group: groups[row.group].0,
-    owner: spellings.text(row.owner),
+    owner: spellings.take_text(row.owner),
     amount: row.amount,
   })
 
-  // That leaves the ties within a group.
-  var start = 0
-  for end in 1..=rows.size {
-    if end < rows.size
-        and rows[end].amount == rows[start].amount
-        and rows[end].group == rows[start].group {
-      continue
-    }
-
-    if end - start > 1 { shares[start..end].sort_by(share => share.owner[..]) }
-    start = end
+  if not are_all_packed {
+    for (start, end) in ties { shares[start..end].sort_by(share => share.owner[..]) }
   }
 
   shares
+}
+
+// Returns where each run of rows with the same amount and group starts and ends, if it has several.
+fn ties_in(rows: [Row]) -> List<(Int, Int)> {
+  var ties = List<(Int, Int)>(), start = 0
+  for at, row in rows {
+    if row.amount == rows[start].amount and row.group == rows[start].group { continue }
+    if at - start > 1 { ties.push((start, at)) }
+    start = at
+  }
+
+  if rows.size - start > 1 { ties.push((start, rows.size)) }
+  ties
 }

@@ -32,6 +32,16 @@ pub inline fn Name.hash(self) -> u64 {
   (both *% golden_ratio) ^ both.mul_high(golden_ratio)
 }
 
+// Keys are in the same order as the texts' bytes.
+pub inline fn Name.sort_key(self) -> (u64, u64) { (in_order(@low), in_order(@high)) }
+
+// Makes each byte one more than it was in the text, which wraps the padding around to 0, and puts
+// the first byte highest.
+inline fn in_order(word: u64) -> u64 {
+  ones: u64 = 0x0101_0101_0101_0101
+  (((~word & (0x7f * ones)) + ones) ^ (~word & (0x80 * ones))).swap_bytes()
+}
+
 pub fn Name.text(self) -> Text { @unpack() else panic("a name is packed from a text") }
 
 inline fn Name.unpack(self) -> Text? {
@@ -53,8 +63,15 @@ pub fn Spellings.add(edit self, text: Str) -> Name {
   Name { low: 0, high: u64(@texts.size) }
 }
 
-pub inline fn Spellings.text(self, name: Name) -> Text {
-  if name.low == 0 and name.high != 0 { @texts[Int(name.high) - 1] } else { name.text() }
+pub fn Spellings.is_empty(self) -> Bool { @texts.is_empty() }
+
+// Returns the text of any Name. One that's kept here is moved out, so it can only be taken once.
+pub inline fn Spellings.take_text(edit self, name: Name) -> Text {
+  if name.low == 0 and name.high != 0 {
+    replace(edit @texts[Int(name.high) - 1], "")
+  } else {
+    name.text()
+  }
 }
 
 pub spec fn Name.is_valid(self) -> Bool { @unpack() is some(text) and Name(text) == self }

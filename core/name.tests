@@ -14,3 +14,9 @@ test "a name gives back its text" (text: Text) {
   short = text.first_bytes(max_size)
   expect Name(short).text() == short
 }
+
+test "names sort as their texts do" (a: Text, b: Text, shared: Text) {
+  (first, second) = (shared.first_bytes(9) + a, shared.first_bytes(9) + b)
+  (short_a, short_b) = (first.first_bytes(max_size), second.first_bytes(max_size))
+  expect (Name(short_a).sort_key() < Name(short_b).sort_key()) == (short_a < short_b)
+}
