@@ -12,7 +12,7 @@ const sweep_slack = 16
 // An owner is in the table if it can be. The others have a long name, have held more than fits in
 // 32 bits, or have a name that collides with too many.
 pub type Crowd {
-  table: Table = Table(),
+  table: Table = Table.empty(),
   others: Map<Text, Holding> = Map(),
   kept_by_last_sweep: Size = 0,
 }

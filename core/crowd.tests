@@ -40,7 +40,7 @@ test "names that were chosen to collide are left to the map" {
 
 test "an owner who finds no slot in a rebuilt table is left to the map" {
   names = colliding_names(700)
-  var owners = Crowd { table: Table(2000) }
+  var owners = Crowd { table: Table(16_000, first_step: 0) }
   for owner in names { expect owners.change(owner, 1, steps(1, peak: 0)) }
   expect owners.others.is_empty()
 
@@ -48,4 +48,16 @@ test "an owner who finds no slot in a rebuilt table is left to the map" {
   expect owners.change("late", 1, steps(1 << 40, peak: 0))
   expect owners.others.size > 100 and owners.holdings().size == names.size + 1
   expect names.all(owner => owners.get(owner).held == 1)
+}
+
+test "ordinary names all stay in the table, as it grows from the smallest size" {
+  var owners = Crowd()
+  for n in 0..3000 {
+    expect owners.change("session-{n}", 1 + n, steps(n + 1, peak: 0))
+    if n % 3 == 2 {
+      expect owners.change("session-{n / 2}", -1, steps(n + 1, peak: 0))
+    }
+  }
+
+  expect owners.others.is_empty() and owners.get("session-2999").held == 3000
 }

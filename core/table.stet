@@ -23,6 +23,9 @@ const used_after_rebuild = 8
 const used_after_sweep = 10
 const used_when_full = 12
 
+// The smallest table is part of one bucket, so that a group of two or three owners stays small.
+const fewest_slots = 3
+
 // Marks are only cleared by a rebuild, so one is due when each bucket has had this many arrivals.
 const arrivals_between_rebuilds = 100
 
@@ -43,7 +46,9 @@ pub type Table {
   arrivals: Int = 0,
 }
 
-pub fn Table.new(buckets: Size = 0, first_step: Step = 0) -> Table {
+// Makes a table for this many owners, with room to spare.
+pub fn Table.new(owners: Size, first_step: Step) -> Table {
+  buckets = owners / used_after_rebuild + 1
   blank = Slot {
     name: Name(""),
     held: 0,
@@ -54,10 +59,13 @@ pub fn Table.new(buckets: Size = 0, first_step: Step = 0) -> Table {
 
   Table {
     tags: List.filled(buckets, [free; 16]),
-    slots: List.filled(buckets * lanes, blank),
+    slots: List.filled(if owners < fewest_slots { fewest_slots } else { buckets * lanes }, blank),
     first_step,
   }
 }
+
+// A table with no slots, which allocates nothing.
+pub fn Table.empty() -> Table { Table { tags: [], slots: [], first_step: 0 } }
 
 // Where a name is in the table.
 pub data Place { bucket: Int, lane: Int }
@@ -169,7 +177,7 @@ pub inline fn Table.insert(edit self, name: Name, holding: Holding) -> Bool {
   hash = name.hash()
   var bucket = @home_of(hash)
   for _ in 0..max_probes {
-    vacant = lanes_with(@tags[bucket], free)
+    vacant = lanes_with(@tags[bucket], free) & ((1 << @lanes_in_use()) - 1)
     if vacant != 0 {
       later = (vacant >> lane_of(hash)) << lane_of(hash)
       place = Place { bucket, lane: masks.first_set_bit(if later != 0 { later } else { vacant }) }
@@ -188,6 +196,8 @@ pub inline fn Table.insert(edit self, name: Name, holding: Holding) -> Bool {
   false
 }
 
+inline fn Table.lanes_in_use(self) -> Int { min(lanes, @slots.size) }
+
 pub inline fn Table.each(self, visit: fn(Name, Holding)) {
   for bucket, tags in @tags {
     var used = lanes_with(tags, free) ^ ((1 << lanes) - 1)
@@ -200,7 +210,7 @@ pub inline fn Table.each(self, visit: fn(Name, Holding)) {
 }
 
 pub inline fn Table.needs_room(self, now: Step) -> Bool {
-  @size >= used_when_full * @tags.size or @is_worn(now)
+  @size * lanes >= used_when_full * @slots.size or @is_worn(now)
 }
 
 inline fn Table.is_worn(self, now: Step) -> Bool {
@@ -211,9 +221,9 @@ inline fn Table.is_worn(self, now: Step) -> Bool {
 // finds no slot in the new table is passed to `evict`.
 pub fn Table.make_room(edit self, steps: Steps, evict: fn(Name, Holding)) {
   @sweep(steps)
-  if @size < used_after_sweep * @tags.size and not @is_worn(steps.now) { return }
+  if @size * lanes < used_after_sweep * @slots.size and not @is_worn(steps.now) { return }
 
-  var rebuilt = Table(@size / used_after_rebuild + 1, steps.now)
+  var rebuilt = Table(@size, steps.now)
   @each((name, holding) => {
     // A change of nothing moves the holding into the new table's range of steps.
     moved = holding.after(holding.held, steps)
@@ -225,7 +235,7 @@ pub fn Table.make_room(edit self, steps: Steps, evict: fn(Name, Holding)) {
 
 fn Table.sweep(edit self, steps: Steps) {
   for bucket in 0..@tags.size {
-    for lane in 0..lanes {
+    for lane in 0..@lanes_in_use() {
       place = Place { bucket, lane }
       @remove_if(place, (@tags[bucket][lane] != free) & @get(place).is_idle(steps))
     }
@@ -234,7 +244,7 @@ fn Table.sweep(edit self, steps: Steps) {
 
 // Each owner in the table can be found, and is counted.
 pub spec fn Table.is_valid(self) -> Bool {
-  @slots.size == lanes * @tags.size
+  (@slots.size == lanes * @tags.size or (@slots.size == fewest_slots and @tags.size == 1))
     and @size == @tags.sum(tags => tags[..lanes].count(tag => tag != free))
     and every at, slot in @slots {
       place = Place { bucket: at / lanes, lane: at % lanes }
