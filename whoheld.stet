@@ -30,7 +30,7 @@ pub type Tracker {
   tested claim @groups.is_valid()
   tested claim @total == sum_of_totals(@groups)
   tested claim @peak.amount == sum_of_shares(@groups, @peak.when.step)
-  tested claim @total <= @peak.amount and @peak.when.step <= @step
+  claim @total <= @peak.amount and @peak.when.step <= @step
   tested claim every _, members in @groups.by_name { members.is_older_than(@step + 1) }
   tested claim every _, members in @groups.by_name {
     members.total_at_shared_peak(@peak.when.step) <= members.peak.amount
@@ -53,12 +53,12 @@ Refusal is Shown {
 }
 
 pub fn Tracker.new() -> Tracker {
-  tested claim result.total == 0 and result.step == 0 and result.peak == Peak {}
-  tested claim every group: Text {
+  claim result.total == 0 and result.step == 0 and result.peak == Peak {}
+  claim every group: Text {
     result.group_total(group) == 0 and result.group_peak(group) == Peak {}
   }
 
-  tested claim every group: Text, owner: Text {
+  claim every group: Text, owner: Text {
     result.held(group, owner) == 0
       and result.held_at_peak(group, owner) == 0
       and result.held_at_group_peak(group, owner) == 0
@@ -72,8 +72,8 @@ pub fn Tracker.new() -> Tracker {
 // Adds to what an owner holds. If that sets a record, the record keeps `time`.
 pub simd fn Tracker.gain(edit self, group: Str, owner: Str, amount: Amount, time: Moment? = none)
     fails Refusal {
-  tested claim fails == (old @total + amount > Int.max_value())
-  tested claim if fails { identical(self, old self) }
+  claim fails == (old @total + amount > Int.max_value())
+  claim if fails { identical(self, old self) }
   tested claim if succeeds {
     @differs_by(old self, group, owner, amount) and @follows(old self, time)
   }
@@ -148,7 +148,7 @@ fn apply_nets(
 }
 
 fn first_shortfall(groups: Groups, plan: Map<Text, Nets>) -> Shortfall? {
-  tested claim if result is some(Shortfall { group, owner, short_by }) {
+  claim if result is some(Shortfall { group, owner, short_by }) {
     short_by > 0 and group_in(groups, group).held(owner) + net_in(plan, group, owner) == -short_by
   } else {
     every group, nets in plan { group_in(groups, group).covers(nets) }
@@ -228,7 +228,7 @@ pub fn Tracker.group_peaks(self) -> List<GroupPeak> {
 // How much more capacity it would have taken to give each group enough for its own peak. That can
 // be more than an Int holds, even though each peak fits in one.
 pub fn Tracker.saved_by_sharing(self) -> i128 {
-  tested claim result == @sum_of_group_peaks() - @peak.amount
+  claim result == @sum_of_group_peaks() - @peak.amount
   tested claim result >= 0
 
   var separate = i128(0)

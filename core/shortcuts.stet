@@ -59,6 +59,8 @@ inline fn Shortcuts.home_of(self, name: Name) -> Int {
   Int.wrap(name.hash().mul_high(u64(@cells.size)))
 }
 
+// No cell leads to a long name, since all of those look alike.
 pub spec fn Shortcuts.are_for(self, texts: [Text]) -> Bool {
   @names == texts.map(text => Name(text))
+    and every position in @cells { @names.get(position) != naming.too_long }
 }
