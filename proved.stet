@@ -20,7 +20,7 @@ pub fn replay(updates: [(Update, Moment?)], group: Str) -> List<Tracker> {
 
 fn is_accepted(edit tracker: Tracker, update: Update, time: Moment?) -> Bool {
   tested claim if result {
-    tracker.follows(old tracker, time) or tracker.follows(old tracker, none)
+    tracker.follows(old tracker, time)
   } else {
     identical(tracker, old tracker)
   }
