@@ -15,7 +15,8 @@
 4. A batch is judged only by its end result.
 5. Releasing more than an owner holds is refused, and changes nothing.
 6. A group's peak is the most that it ever held, whatever the other groups were doing.
-7. An update stays cheap, however many owners there are and however often the record is broken.
+7. An update stays cheap, however many owners there are, whatever their names, and however often the
+   record is broken.
 
 ## Other rules
 - The same owner's name in two groups is two owners. A batch can move an amount from one to the other.

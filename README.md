@@ -57,30 +57,47 @@ demo/main.stet is a longer example, with times and a refusal. Build it with
 ## Cost
 A gain or a release takes constant time (amortized), and a batch takes time in proportion to its
 size. A breakdown visits the owners and sorts them. Owners who hold nothing and have no share in a
-peak are forgotten as new ones join their group, so memory doesn't grow with the length of a run.
-Groups are kept for good, since their peaks are part of the answer.
+peak are forgotten, at once or as new ones join their group, so memory doesn't grow with the length
+of a run. Groups are kept for good, since their peaks are part of the answer.
 
-| Owners | A gain that sets a record | A batch of two | The whole breakdown |
-|-:|-:|-:|-:|
-| 1,000 | 40 ns | 300 ns | 0.2 ms |
-| 1,000,000 | 140 ns | 650 ns | 0.3 s |
+Updates are fastest for names of up to 16 bytes and owners who hold less than 2^32, and such an owner
+takes about 50 bytes. Longer names and larger amounts work too, but are kept in a slower map.
 
-To time your own machine, build with `stet build bench/main.stet -o tmp/bench`, and run
-`tmp/bench 1000`.
+bench/day.stet times a busy server's day of 50 million updates, with every report read 25 times. On a
+shared machine where a cache miss takes 170 ns:
+
+| Owners | An update | All the reports, once |
+|-|-:|-:|
+| Up to 100,000 sessions that come and go, in 200 groups | 120 ns | 20 ms |
+| 1,000 that stay, each in its own group | 40 ns | 0.3 ms |
+
+The whole program peaks at 34 MB. To time your own machine, build with
+`stet build bench/day.stet -o tmp/day`, and run `tmp/day`. bench/main.stet times each kind of call,
+for a number of owners that you give it.
 
 ## What's proved
+- A new tracker holds nothing, and all its peaks are 0.
+- The total is never above the peak.
+- A gain is refused exactly when the total would be too large for an Int, and then changes nothing.
+- The saving is the sum of the groups' peaks less the shared peak.
+- Three building blocks are right: a peak is replaced only by a higher total, a change to one owner's
+  holding keeps its shares at both earlier peaks, and a batch's changes are added up correctly for
+  each owner. Storing, finding and combining them is only tested.
+
+## What's only tested
+These were proved before the package was tuned. They're still stated as claims, which the tests
+check, but their proofs haven't been redone for the new tables.
 - After any series of updates, the peak is the highest total that there has been, at the earliest
   step that reached it, and each owner's share is what it held at that step. The same goes for each
   group's own peak (proved.stet).
 - A breakdown lists just the owners who held something then, and adds up exactly to its peak.
 - An update changes each owner's amount by its gains less its releases. A batch's peaks, and whether
   it's accepted, depend only on its end result.
-- An update is refused exactly when it would leave an owner with less than nothing, or the total too
-  large for an Int. It then changes nothing.
-- `group_peaks` has the peak of each group that ever held anything. The saving is the sum of the
-  groups' peaks less the shared peak, and is never negative.
-- No sum of amounts overflows.
+- A release or a batch is refused exactly when it would leave an owner with less than nothing, or the
+  total too large for an Int. It then changes nothing.
+- `group_peaks` has the peak of each group that ever held anything, and the saving is never negative.
 
-The order of the lists, the details in a refusal and the costs above are only tested. The tests also
-compare the package with a model that copies every moment. That the count of steps stays within 2^56
-is checked at run time.
+The order of the lists, the details in a refusal and the costs above are only tested too. The tests
+compare the package with a model that copies every moment, and with the plain version that it had
+before it was tuned (tests/plain.tests). That no sum overflows, no index is out of range and the count
+of steps stays within 2^56 is checked at run time.
