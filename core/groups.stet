@@ -1,6 +1,5 @@
 // A tracker's groups. None is ever removed, so each keeps its position.
 
-import hint
 import ./group { Group }
 import ./name as naming { Name }
 import ./shortcuts { Shortcuts }
@@ -14,8 +13,6 @@ pub inline fn Groups.find(self, name: Str) -> Int? {
 }
 
 fn Groups.search(self, name: Str) -> Int? {
-  hint.no_inline()
-  hint.cold_path()
   (if naming.fits(name) { @shortcuts.find(Name(name)) } else { none }) else @by_name.position(name)
 }
 

@@ -1,7 +1,6 @@
 // The holdings of a group's owners. A group with one owner, as when owners' own peaks are being
 // compared, needs no table.
 
-import hint
 import ./crowd { Crowd }
 import ./holding { Holding, Steps }
 import ./name as naming { Name, Spellings }
@@ -53,7 +52,6 @@ pub inline fn Owners.change_quickly(
 // Adds `net` to what an owner holds. If that would leave less than nothing, it changes nothing and
 // returns false.
 pub fn Owners.change(edit self, owner: Str, net: Int, steps: Steps) -> Bool {
-  hint.no_inline()
   match edit self {
     :several(crowd) => return crowd.change(owner, net, steps)
     :one(name, holding) => {
@@ -85,7 +83,6 @@ fn Owners.add_to_one(edit self, owner: Str, amount: Int, steps: Steps) {
 // Makes a change that `undo` can take back exactly, and returns the holding as it was. It changes
 // nothing and returns none if the owner would be short, or would have to be added or moved.
 pub fn Owners.change_in_place(edit self, owner: Str, net: Int, steps: Steps) -> Holding? {
-  hint.no_inline()
   match edit self {
     :one(name, holding) => if name == Name(owner) { holding.change(net, steps) } else { none }
     :several(crowd) => crowd.change_in_place(owner, net, steps)

@@ -1,7 +1,5 @@
 // The highest that a total has been, and when it first got there.
 
-import hint
-
 pub type Amount = Int where it >= 0
 
 // Accepted updates are numbered from 1. Step 0 is the start, when nobody holds anything.
@@ -17,10 +15,7 @@ pub inline fn Peak.observe(edit self, total: Amount, now: When) {
   claim @amount == max(old @amount, total)
   claim @when == if total <= old @amount { old @when } else { now }
 
-  if total > @amount {
-    hint.cold_path()  // Otherwise every update would rewrite the whole peak, to save a branch.
-    self = Peak { amount: total, when: now }
-  }
+  if total > @amount { self = Peak { amount: total, when: now } }
 }
 
 test "only a higher total is a new peak" {
