@@ -1,5 +1,7 @@
 // A short name, packed into two words so that it can be hashed, compared and kept without a Text.
 
+part proofs/name
+
 pub const max_size = 16
 const golden_ratio: u64 = 0x9e37_79b9_7f4a_7c15
 
@@ -12,6 +14,8 @@ pub type Name { low: u64, high: u64 }
 pub const too_long = Name { low: 0, high: 1 }
 
 pub inline fn Name.new(text: Str) -> Name {
+  claim if fits(text) { result.packs(text) } else { result == too_long }
+
   bytes = text.bytes
   if 8 < bytes.size <= max_size {
     last = bytes.load_le64(bytes.size - 8)
@@ -42,14 +46,17 @@ inline fn in_order(word: u64) -> u64 {
   (((~word & (0x7f * ones)) + ones) ^ (~word & (0x80 * ones))).swap_bytes()
 }
 
-pub fn Name.text(self) -> Text { @unpack() else panic("a name is packed from a text") }
+pub fn Name.text(self) -> Text {
+  claim if @is_valid() { result == @spelling() }
 
-inline fn Name.unpack(self) -> Text? {
   var bytes = [u8(0); max_size]
   bytes.store_le64(0, ~@low)
   bytes.store_le64(8, ~@high)
   size = (@low.bit_width() + 7) / 8 + (@high.bit_width() + 7) / 8
-  try bytes[..size].utf8()
+  prove if @is_valid() { size == @spelling().size }
+  prove every k in 0..16 { bytes[k] == 255 - @byte(k) }
+  prove if @is_valid() { bytes[..size] == @spelling() }
+  bytes[..size].utf8() else panic("a name is packed from a text")
 }
 
 // Keeps texts that aren't packed, and gives each a Name to stand for it. Those start with padding
@@ -74,4 +81,27 @@ pub inline fn Spellings.take_text(edit self, name: Name) -> Text {
   }
 }
 
-pub spec fn Name.is_valid(self) -> Bool { @unpack() is some(text) and Name(text) == self }
+spec fn Name.byte(self, k: Int) -> u8 {
+  require 0 <= k < max_size
+
+  if k < 8 { u8.wrap(@low >> (8 * k)) } else { u8.wrap(@high >> (8 * (k - 8))) }
+}
+
+spec fn Name.packs(self, text: Str) -> Bool {
+  text.size <= max_size and every k in 0..max_size {
+    @byte(k) == if k < text.size { 255 - text[k] } else { 0 }
+  }
+}
+
+// The text that a name was packed from.
+pub spec fn Name.spelling(self) -> Text {
+  opaque
+  bytes = range_list(0, max_size).map(k => u8(255 - @byte(k)))
+  bytes[..bytes.find_where(byte => byte == 255) else max_size].utf8() else ""
+}
+
+// Whether this was packed from a text, and doesn't just stand for one.
+pub spec fn Name.is_valid(self) -> Bool {
+  opaque
+  @packs(@spelling())
+}

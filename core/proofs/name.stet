@@ -1,0 +1,41 @@
+// Why a packed name can stand in for its text.
+
+part of name
+
+pub proof fn spells_its_text(text: Str) {
+  claim Name(text).is_valid() == fits(text)
+  claim if fits(text) { Name(text).spelling() == text }
+
+  if fits(text) { spells_what_it_packs(Name(text), text) }
+}
+
+pub proof fn packs_its_spelling(name: Name) {
+  require name.is_valid()
+  claim fits(name.spelling()) and Name(name.spelling()) == name
+
+  same_bytes(name, Name(name.spelling()))
+}
+
+proof fn spells_what_it_packs(name: Name, text: Str) {
+  require name.packs(text)
+  claim name.spelling() == text
+
+  has_no_padding(text.bytes)
+  unfold name.spelling()
+}
+
+proof fn has_no_padding(bytes: [u8]) {
+  require is_utf8(bytes)
+  decreases bytes.size
+  claim every byte in bytes { byte != 255 }
+
+  if bytes.size > 0 {
+    utf8_rest(bytes)
+    has_no_padding(bytes[utf8_width(bytes[0])..])
+  }
+}
+
+proof fn same_bytes(a: Name, b: Name) {
+  require every k in 0..max_size { a.byte(k) == b.byte(k) }
+  claim a == b
+}
