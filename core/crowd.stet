@@ -111,5 +111,5 @@ pub fn Crowd.holdings(self) -> List<Holding> {
 }
 
 pub spec fn Crowd.is_valid(self) -> Bool {
-  @table.is_valid() and every owner, _ in @others { @find(owner) is none }
+  every owner, _ in @others { @find(owner) is none }
 }

@@ -27,6 +27,8 @@ pub inline fn Holding.at_group_peak(self, group_peak: Step) -> Amount {
 
 // Whether no report could tell this owner from one who never held anything.
 pub inline fn Holding.is_idle(self, steps: Steps) -> Bool {
+  claim result == Holding {}.follows(self, 0, steps)
+
   (@held | @at_shared_peak(steps.shared_peak) | @at_group_peak(steps.group_peak)) == 0
 }
 
@@ -54,4 +56,15 @@ pub inline fn Holding.after(self, held: Amount, steps: Steps) -> Holding {
 pub inline fn Holding.change(edit self, net: Int, steps: Steps) -> Holding? {
   held = try Amount.of(@held + net)
   replace(edit self, @after(held, steps))
+}
+
+// Both peaks were before the update.
+pub spec fn Steps.are_in_order(self) -> Bool { @shared_peak < @now and @group_peak < @now }
+
+// The amount has changed by `net`, and the shares at both peaks haven't.
+pub spec fn Holding.follows(self, before: Holding, net: Int, steps: Steps) -> Bool {
+  @held == before.held + net
+    and @at_shared_peak(steps.shared_peak) == before.at_shared_peak(steps.shared_peak)
+    and @at_group_peak(steps.group_peak) == before.at_group_peak(steps.group_peak)
+    and @changed <= max(before.changed, steps.now)
 }

@@ -4,9 +4,11 @@
 // and all. Each slot also has a one-byte tag. Those are kept apart, where they're few enough to
 // stay in the cache, and a lookup seldom reads any slot but the right one.
 
+part proofs/table
+
 import masks
 import ./holding { Holding, Steps }
-import ./name { Name }
+import ./name as naming { Name }
 import ./peak { Step }
 
 const lanes = 15
@@ -45,9 +47,15 @@ pub type Table {
   pub readonly size: Int = 0,
   arrivals: Int = 0,
 }
+  claim @slots.size == lanes * @tags.size or (@slots.size == fewest_slots and @tags.size == 1)
+  claim @size == count_used(@tags) and 0 <= @size <= lanes * @tags.size and @arrivals >= 0
+  claim is_searchable(@tags, @slots)
 
 // Makes a table for this many owners, with room to spare.
 pub fn Table.new(owners: Size, first_step: Step) -> Table {
+  claim every name: Name { result.holding_of(name) is none }
+  claim result.is_older_than(first_step + 1) and result.can_add_at(first_step)
+
   buckets = owners / used_after_rebuild + 1
   blank = Slot {
     name: Name(""),
@@ -65,10 +73,15 @@ pub fn Table.new(owners: Size, first_step: Step) -> Table {
 }
 
 // A table with no slots, which allocates nothing.
-pub fn Table.empty() -> Table { Table { tags: [], slots: [], first_step: 0 } }
+pub fn Table.empty() -> Table {
+  claim every name: Name { result.holding_of(name) is none }
+  claim result.is_older_than(1)
+
+  Table { tags: [], slots: [], first_step: 0 }
+}
 
 // Where a name is in the table.
-pub data Place { bucket: Int, lane: Int }
+pub data Place { bucket: Size, lane: Size }
 
 inline fn tag_of(hash: u64) -> u8 { max(u8.wrap(hash >> 8), 1) }
 inline fn mark_of(hash: u64) -> u8 { u8(1) << Int(hash & 7) }
@@ -76,20 +89,32 @@ inline fn mark_of(hash: u64) -> u8 { u8(1) << Int(hash & 7) }
 // A name takes the first free lane from this one on, if there is any.
 inline fn lane_of(hash: u64) -> Int { (Int(u8.wrap(hash >> 16)) * (lanes - 2)) >> 8 }
 
-inline fn Table.home_of(self, hash: u64) -> Int { Int.wrap(hash.mul_high(u64(@tags.size))) }
+inline fn home_of(hash: u64, buckets: Size) -> Int {
+  claim 0 <= result < max(buckets, 1)
+
+  Int.wrap(hash.mul_high(u64(buckets)))
+}
 
 inline fn Table.after(self, bucket: Int) -> Int {
   if bucket + 1 < @tags.size { bucket + 1 } else { 0 }
 }
 
 inline fn lanes_with(tags: [u8; 16], tag: u8) -> u64 {
+  claim every lane in 0..64 {
+    has_bit(result, lane) == (lane < lanes and tags[lane] == tag)
+  }
+
+  claim result < 1 << lanes
+
   u64(masks.bitmask_x16(lane => tags[lane] == tag)) & ((1 << lanes) - 1)
 }
 
 // Only tries the first slot that a name could be in, which is nearly always the right one.
 pub inline fn Table.find_at_once(self, name: Name) -> Place? {
+  claim result is none or result == @place_of(name)
+
   hash = name.hash()
-  bucket = @home_of(hash)
+  bucket = home_of(hash, @tags.size)
 
   // The name is probably in one of these two cache lines, so they needn't wait for the tags.
   likely = bucket * lanes + lane_of(hash)
@@ -103,12 +128,29 @@ pub inline fn Table.find_at_once(self, name: Name) -> Place? {
 }
 
 pub fn Table.find(self, name: Name) -> Place? {
+  claim result == @place_of(name)
+
   hash = name.hash()
-  var bucket = @home_of(hash)
-  for _ in 0..max_probes {
+  var bucket = home_of(hash, @tags.size)
+  spec home = bucket
+  for _probe in 0..max_probes {
+    invariant 0 <= bucket < max(@tags.size, 1)
+    invariant if @place_of(name) is some(place) {
+      _probe == distance(home, bucket, @tags.size)
+        and _probe <= distance(home, place.bucket, @tags.size)
+    }
+
     tags = try @tags.get(bucket)
     var matches = lanes_with(tags, tag_of(hash))
     while matches != 0 {
+      invariant every lane in 0..64 {
+        if has_bit(matches, lane) { is_used(@tags, Place { bucket, lane }) }
+      }
+
+      invariant if @place_of(name) is some(place) and place.bucket == bucket {
+        has_bit(matches, place.lane)
+      }
+
       lane = masks.first_set_bit(matches)
       if @slots[bucket * lanes + lane].name == name { return Place { bucket, lane } }
       matches = masks.clear_first_set_bit(matches)
@@ -122,6 +164,8 @@ pub fn Table.find(self, name: Name) -> Place? {
 }
 
 pub inline fn Table.get(self, place: Place) -> Holding {
+  proved require @has_place(place)
+
   slot = @slots[place.bucket * lanes + place.lane]
   Holding {
     held: slot.held,
@@ -144,6 +188,18 @@ pub inline fn Table.change(
   steps: Steps,
   may_forget: Bool,
 ) -> Holding? {
+  spec name = (old self).name_at(place)
+  proved require @is_taken(place) and @get(place).held + net <= Int.max_value()
+  proved require @is_older_than(steps.now + 1) and steps.are_in_order()
+  claim if result is some(before) {
+    before == (old self).get(place)
+      and @is_same_except(old self, name)
+      and (@holding_of(name) else Holding {}).follows(before, net, steps)
+      and (may_forget or @is_edit_of(old self, place))
+  } else {
+    identical(self, old self)
+  }
+
   before = @get(place)
   held = try u32.of(before.held + net)
   changed = try u32.of(steps.now - @first_step)
@@ -153,46 +209,85 @@ pub inline fn Table.change(
   slot.changed = changed
   slot.saved_for_shared_peak = u32(after.saved_for_shared_peak)
   slot.saved_for_group_peak = u32(after.saved_for_group_peak)
+  proof after_edit(@tags, old @slots, @slots)
   if may_forget { @remove_if(place, after.is_idle(steps)) }
   before
 }
 
 pub inline fn Table.put(edit self, place: Place, holding: Holding) {
+  proved require @is_taken(place) and @can_keep(holding)
+  claim @is_edit_of(old self, place) and @get(place) == holding
+
   edit slot = @slots[place.bucket * lanes + place.lane]
-  slot.held = u32(holding.held)
-  slot.changed = u32(holding.changed - @first_step)
-  slot.saved_for_shared_peak = u32(holding.saved_for_shared_peak)
-  slot.saved_for_group_peak = u32(holding.saved_for_group_peak)
+  slot = slot_for(slot.name, holding, @first_step)
+  proof after_edit(@tags, old @slots, @slots)
+}
+
+inline fn slot_for(name: Name, holding: Holding, first_step: Step) -> Slot {
+  proved require fits(holding) and 0 <= holding.changed - first_step <= u32.max_value()
+
+  Slot {
+    name,
+    held: u32(holding.held),
+    changed: u32(holding.changed - first_step),
+    saved_for_shared_peak: u32(holding.saved_for_shared_peak),
+    saved_for_group_peak: u32(holding.saved_for_group_peak),
+  }
 }
 
 // The condition comes from a slot that may still be on its way from memory, so it isn't branched
 // on.
 pub inline fn Table.remove_if(edit self, place: Place, condition: Bool) {
+  proved require @has_place(place) and (@is_taken(place) or not condition)
+  claim if condition {
+    @holding_of((old self).name_at(place)) is none
+      and @is_same_except(old self, (old self).name_at(place))
+  } else {
+    identical(self, old self)
+  }
+
   @tags[place.bucket][place.lane] *= u8(not condition)
   @size -= Int(condition)
+  proof if condition { after_removal(old @tags, @tags, @slots, place) }
 }
 
 // Adds an owner who isn't in the table. Returns false if too many names have collided with its own.
 pub inline fn Table.insert(edit self, name: Name, holding: Holding) -> Bool {
+  proved require name.is_valid() and @holding_of(name) is none
+  proved require fits(holding) and @can_add_at(holding.changed)
+  claim @holding_of(name) == if result { some(holding) } else { none }
+  claim @is_same_except(old self, name)
+
   hash = name.hash()
-  var bucket = @home_of(hash)
-  for _ in 0..max_probes {
+  var bucket = home_of(hash, @tags.size)
+  spec home = bucket
+  for _probe in 0..max_probes {
+    invariant identical(self, Table { ..old self, tags: @tags })
+      and only_adds_marks(old @tags, @tags)
+    invariant @size == count_used(@tags) and is_searchable(@tags, @slots)
+    invariant 0 <= bucket < @tags.size and distance(home, bucket, @tags.size) <= _probe
+    invariant is_marked_up_to(@tags, hash, bucket)
+
     vacant = lanes_with(@tags[bucket], free) & ((1 << @lanes_in_use()) - 1)
     if vacant != 0 {
       later = (vacant >> lane_of(hash)) << lane_of(hash)
       place = Place { bucket, lane: masks.first_set_bit(if later != 0 { later } else { vacant }) }
+      spec tags_before = @tags
       @tags[bucket][place.lane] = tag_of(hash)
-      @slots[bucket * lanes + place.lane].name = name
-      @put(place, holding)
+      @slots[bucket * lanes + place.lane] = slot_for(name, holding, @first_step)
       @size += 1
       @arrivals += 1
+      proof after_marking(old @tags, tags_before, old @slots)
+      proof after_insertion(tags_before, old @slots, @tags, @slots, place)
       return true
     }
 
     @tags[bucket][marks] |= mark_of(hash)
+    proof after_marking(old @tags, @tags, @slots)
     bucket = @after(bucket)
   }
 
+  proof after_marking(old @tags, @tags, @slots)
   false
 }
 
@@ -210,6 +305,8 @@ pub inline fn Table.each(self, visit: fn(Name, Holding)) {
 }
 
 pub inline fn Table.needs_room(self, now: Step) -> Bool {
+  claim if @is_older_than(now + 1) { result or @can_add_at(now) }
+
   @size * lanes >= used_when_full * @slots.size or @is_worn(now)
 }
 
@@ -233,22 +330,75 @@ pub fn Table.make_room(edit self, steps: Steps, evict: fn(Name, Holding)) {
   self = rebuilt
 }
 
+// Forgets the owners who are idle.
 fn Table.sweep(edit self, steps: Steps) {
+  claim @only_forgets(old self, steps)
+
   for bucket in 0..@tags.size {
+    invariant @only_forgets(old self, steps)
+
     for lane in 0..@lanes_in_use() {
+      invariant @only_forgets(old self, steps)
+
       place = Place { bucket, lane }
       @remove_if(place, (@tags[bucket][lane] != free) & @get(place).is_idle(steps))
     }
   }
 }
 
-// Each owner in the table can be found, and is counted.
-pub spec fn Table.is_valid(self) -> Bool {
-  (@slots.size == lanes * @tags.size or (@slots.size == fewest_slots and @tags.size == 1))
-    and @size == @tags.sum(tags => tags[..lanes].count(tag => tag != free))
-    and every at, slot in @slots {
-      place = Place { bucket: at / lanes, lane: at % lanes }
-      @tags[place.bucket][place.lane] == free
-        or (slot.name.is_valid() and @find(slot.name) == place)
-    }
+// What the table has for a name, wherever that is.
+pub spec fn Table.holding_of(self, name: Name) -> Holding? {
+  if @place_of(name) is some(place) { @get(place) } else { none }
+}
+
+pub spec fn Table.place_of(self, name: Name) -> Place? { place_in(@tags, @slots, name) }
+
+pub spec fn Table.name_at(self, place: Place) -> Name { name_in(@slots, place) }
+
+pub spec fn Table.has_place(self, place: Place) -> Bool {
+  0 <= place.bucket < @tags.size and 0 <= place.lane < lanes and index_of(place) < @slots.size
+}
+
+pub spec fn Table.is_taken(self, place: Place) -> Bool {
+  @has_place(place) and @place_of(@name_at(place)) == place
+}
+
+// Slots count their steps from the table's first one, which mustn't be in the future.
+pub spec fn Table.is_older_than(self, step: Int) -> Bool { @first_step < step }
+
+pub spec fn Table.can_add_at(self, step: Int) -> Bool {
+  @tags.size > 0 and 0 <= step - @first_step <= u32.max_value()
+}
+
+pub spec fn Table.can_keep(self, holding: Holding) -> Bool {
+  fits(holding) and @can_add_at(holding.changed)
+}
+
+pub spec fn Table.has_shape_of(self, before: Table) -> Bool {
+  @first_step == before.first_step
+    and @tags.size == before.tags.size
+    and @slots.size == before.slots.size
+}
+
+pub spec fn Table.is_same_except(self, before: Table, name: Name) -> Bool {
+  @has_shape_of(before) and every other: Name {
+    other == name or @holding_of(other) == before.holding_of(other)
+  }
+}
+
+pub spec fn Table.only_forgets(self, before: Table, steps: Steps) -> Bool {
+  @has_shape_of(before) and every name: Name {
+    @holding_of(name) == before.holding_of(name)
+      or (@holding_of(name) is none and before.holding_of(name) is some(was) and was.is_idle(steps))
+  }
+}
+
+// The two differ in nothing but the holding at one place.
+pub spec fn Table.is_edit_of(self, before: Table, place: Place) -> Bool {
+  identical(@tags, before.tags)
+    and @has_shape_of(before)
+    and @size == before.size
+    and @arrivals == before.arrivals
+    and @name_at(place) == before.name_at(place)
+    and every at in 0..@slots.size { at == index_of(place) or @slots[at] == before.slots[at] }
 }
