@@ -54,6 +54,14 @@ pub inline fn Holding.after(self, held: Amount, steps: Steps) -> Holding {
 // Adds `net`, and returns the holding as it was. If that would leave less than nothing, it changes
 // nothing and returns none.
 pub inline fn Holding.change(edit self, net: Int, steps: Steps) -> Holding? {
+  proved require @held + net <= Int.max_value() and steps.are_in_order()
+  claim (result is none) == (old @held + net < 0)
+  claim if result is some(before) {
+    before == old self and @follows(before, net, steps) and @changed == steps.now
+  } else {
+    self == old self
+  }
+
   held = try Amount.of(@held + net)
   replace(edit self, @after(held, steps))
 }

@@ -92,7 +92,7 @@ pub fn Owners.change_in_place(edit self, owner: Str, net: Int, steps: Steps) -> 
 pub fn Owners.undo(edit self, owner: Str, before: Holding) {
   match edit self {
     :one(_, holding) => holding = before
-    :several(crowd) => crowd.undo(owner, before)
+    :several(crowd) => crowd.undo(owner, before, proof_only(crowd))
   }
 }
 
@@ -107,6 +107,6 @@ pub fn Owners.holdings(self) -> List<Holding> {
 pub spec fn Owners.is_valid(self) -> Bool {
   match self {
     :one(name, _) => name.is_valid()
-    :several(crowd) => crowd.is_valid()
+    :several(_) => true
   }
 }

@@ -293,15 +293,39 @@ pub inline fn Table.insert(edit self, name: Name, holding: Holding) -> Bool {
 
 inline fn Table.lanes_in_use(self) -> Int { min(lanes, @slots.size) }
 
-pub inline fn Table.each(self, visit: fn(Name, Holding)) {
-  for bucket, tags in @tags {
-    var used = lanes_with(tags, free) ^ ((1 << lanes) - 1)
-    while used != 0 {
-      lane = masks.first_set_bit(used)
-      visit(@slots[bucket * lanes + lane].name, @get(Place { bucket, lane }))
-      used = masks.clear_first_set_bit(used)
+// How far a visit to each owner has got. `lanes_left` has a bit for each one left in the bucket.
+pub type Walk { bucket: Int = -1, lanes_left: u64 = 0 }
+
+pub inline fn Table.walk(self) -> Walk {
+  claim @has_walk(result)
+  claim every name: Name { @is_ahead(result, name) == (@holding_of(name) is not none) }
+
+  Walk {}
+}
+
+pub inline fn Table.next(self, edit walk: Walk) -> (Name, Holding)? {
+  proved require @has_walk(walk)
+  claim @has_walk(walk)
+  claim if result is some((name, holding)) {
+    @holding_of(name) == holding and @is_ahead(old walk, name) and every other: Name {
+      @is_ahead(walk, other) == (other != name and @is_ahead(old walk, other))
     }
+  } else {
+    every name: Name { not @is_ahead(old walk, name) and not @is_ahead(walk, name) }
   }
+
+  while walk.lanes_left == 0 {
+    invariant @has_walk(walk)
+    invariant every name: Name { @is_ahead(walk, name) == @is_ahead(old walk, name) }
+
+    bucket = walk.bucket + 1
+    walk = Walk { bucket, lanes_left: lanes_with(try @tags.get(bucket), free) ^ ((1 << lanes) - 1) }
+  }
+
+  place = Place { bucket: walk.bucket, lane: masks.first_set_bit(walk.lanes_left) }
+  prove is_used(@tags, place) and @is_taken(place)
+  walk.lanes_left = masks.clear_first_set_bit(walk.lanes_left)
+  (@slots[place.bucket * lanes + place.lane].name, @get(place))
 }
 
 pub inline fn Table.needs_room(self, now: Step) -> Bool {
@@ -314,24 +338,15 @@ inline fn Table.is_worn(self, now: Step) -> Bool {
   @arrivals >= arrivals_between_rebuilds * @tags.size or now - @first_step > u32.max_value()
 }
 
-// Forgets the owners who are idle, and resizes the table if that leaves it too full. An owner who
-// finds no slot in the new table is passed to `evict`.
-pub fn Table.make_room(edit self, steps: Steps, evict: fn(Name, Holding)) {
-  @sweep(steps)
-  if @size * lanes < used_after_sweep * @slots.size and not @is_worn(steps.now) { return }
+// Whether a sweep has left too little room.
+pub fn Table.needs_rebuild(self, now: Step) -> Bool {
+  claim if @is_older_than(now + 1) { result or @can_add_at(now) }
 
-  var rebuilt = Table(@size, steps.now)
-  @each((name, holding) => {
-    // A change of nothing moves the holding into the new table's range of steps.
-    moved = holding.after(holding.held, steps)
-    if not rebuilt.insert(name, moved) { evict(name, moved) }
-  })
-
-  self = rebuilt
+  @size * lanes >= used_after_sweep * @slots.size or @is_worn(now)
 }
 
 // Forgets the owners who are idle.
-fn Table.sweep(edit self, steps: Steps) {
+pub fn Table.sweep(edit self, steps: Steps) {
   claim @only_forgets(old self, steps)
 
   for bucket in 0..@tags.size {
@@ -348,6 +363,8 @@ fn Table.sweep(edit self, steps: Steps) {
 
 // What the table has for a name, wherever that is.
 pub spec fn Table.holding_of(self, name: Name) -> Holding? {
+  claim if result is some(holding) { name.is_valid() and @can_keep(holding) }
+
   if @place_of(name) is some(place) { @get(place) } else { none }
 }
 
@@ -361,6 +378,19 @@ pub spec fn Table.has_place(self, place: Place) -> Bool {
 
 pub spec fn Table.is_taken(self, place: Place) -> Bool {
   @has_place(place) and @place_of(@name_at(place)) == place
+}
+
+pub spec fn Table.has_walk(self, walk: Walk) -> Bool {
+  -1 <= walk.bucket < @tags.size and every lane in 0..64 {
+    if has_bit(walk.lanes_left, lane) {
+      walk.bucket >= 0 and is_used(@tags, Place { bucket: walk.bucket, lane })
+    }
+  }
+}
+
+pub spec fn Table.is_ahead(self, walk: Walk, name: Name) -> Bool {
+  @place_of(name) is some(Place { bucket, lane })
+    and (bucket > walk.bucket or (bucket == walk.bucket and has_bit(walk.lanes_left, lane)))
 }
 
 // Slots count their steps from the table's first one, which mustn't be in the future.

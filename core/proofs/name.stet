@@ -2,11 +2,24 @@
 
 part of name
 
-pub proof fn spells_its_text(text: Str) {
+proof fn spells_its_text(text: Str) {
   claim Name(text).is_valid() == fits(text)
   claim if fits(text) { Name(text).spelling() == text }
 
   if fits(text) { spells_what_it_packs(Name(text), text) }
+}
+
+pub proof fn names_spell_their_texts() {
+  claim not too_long.is_valid()
+  claim every text: Text {
+    if fits(text) {
+      Name(text).is_valid() and Name(text).spelling() == text
+    } else {
+      Name(text) == too_long
+    }
+  } by {
+    spells_its_text(text)
+  }
 }
 
 pub proof fn packs_its_spelling(name: Name) {

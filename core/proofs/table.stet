@@ -181,3 +181,16 @@ proof fn after_insertion(
 
   one_more_is_used(tags_before, tags, place)
 }
+
+pub proof fn edit_is_undone(table: Table, earlier: Table, place: Place) {
+  require table.is_edit_of(earlier, place) and table.has_place(place)
+  require table.get(place) == earlier.get(place)
+  claim identical(table, earlier)
+}
+
+pub proof fn edit_moves_nobody(table: Table, earlier: Table, place: Place) {
+  require table.is_edit_of(earlier, place)
+  claim every name: Name { table.place_of(name) == earlier.place_of(name) }
+
+  after_edit(earlier.tags, earlier.slots, table.slots)
+}
