@@ -61,7 +61,7 @@ pub inline fn Group.change_in_place(
 }
 
 pub fn Group.undo(edit self, owner: Str, net: Int, before: Holding) {
-  @owners.undo(owner, before)
+  @owners.undo(owner, before, proof_only(@owners))
   @total -= net
 }
 
