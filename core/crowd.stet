@@ -220,6 +220,14 @@ pub spec fn Crowd.holding_of(self, owner: Str) -> Holding {
 
 pub spec fn Crowd.has(self, owner: Str) -> Bool { find_in(@table, @others, owner) is not none }
 
+pub spec fn Crowd.names(self) -> [Text] {
+  opaque
+
+  claim every owner: Text { result.has(owner) or not @has(owner) } by { names_spell_their_texts() }
+
+  @table.names() + @others.keys()
+}
+
 spec fn find_in(slots: Table, others: Map<Text, Holding>, owner: Str) -> Holding? {
   slots.holding_of(Name(owner)) else others.get(owner)
 }

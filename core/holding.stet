@@ -25,6 +25,17 @@ pub inline fn Holding.at_group_peak(self, group_peak: Step) -> Amount {
   if @changed > group_peak { @saved_for_group_peak } else { @held }
 }
 
+// Which of an owner's amounts to read: the current one, or its share of the peak at this step.
+pub type Reading = now | shared_peak(Step) | group_peak(Step)
+
+pub inline fn Holding.amount(self, reading: Reading) -> Amount {
+  match reading {
+    :now => @held
+    :shared_peak(step) => @at_shared_peak(step)
+    :group_peak(step) => @at_group_peak(step)
+  }
+}
+
 // Whether no report could tell this owner from one who never held anything.
 pub inline fn Holding.is_idle(self, steps: Steps) -> Bool {
   claim result == Holding {}.follows(self, 0, steps)

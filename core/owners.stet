@@ -1,10 +1,12 @@
 // The holdings of a group's owners. A group with one owner, as when owners' own peaks are being
 // compared, needs no table.
 
+part proofs/owners
+
 import ./crowd { Crowd }
-import ./holding { Holding, Steps }
+import ./holding { Holding, Reading, Steps }
 import ./name as naming { Name, Spellings, names_spell_their_texts, packs_its_spelling }
-import ./peak { Amount }
+import ./peak { Amount, Step }
 
 pub type Owners = one(Name, Holding) | several(Crowd)
 
@@ -189,4 +191,6 @@ pub spec fn Owners.is_edit_of(self, before: Owners, owner: Str) -> Bool {
   }
 }
 
-spec fn Owners.crowd(self) -> Crowd { if self is :several(crowd) { crowd } else { Crowd() } }
+spec fn Owners.crowd(self) -> Crowd {
+  if self is :several(crowd) { crowd } else { Crowd() }
+}

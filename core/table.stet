@@ -370,6 +370,15 @@ pub spec fn Table.holding_of(self, name: Name) -> Holding? {
 
 pub spec fn Table.place_of(self, name: Name) -> Place? { place_in(@tags, @slots, name) }
 
+// The name in each slot, whether or not it's used.
+pub spec fn Table.names(self) -> [Text] {
+  opaque
+
+  claim every name: Name { @holding_of(name) is none or result.has(name.spelling()) }
+
+  @slots.map(slot => slot.name.spelling())
+}
+
 pub spec fn Table.name_at(self, place: Place) -> Name { name_in(@slots, place) }
 
 pub spec fn Table.has_place(self, place: Place) -> Bool {
