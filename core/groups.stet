@@ -27,6 +27,4 @@ pub inline fn Groups.at(self, position: Int) -> edit Group { @by_name.value_at(p
 
 pub fn Groups.get(self, name: Str) -> read Group? { @at(try @find(name)) }
 
-pub spec fn Groups.is_valid(self) -> Bool {
-  @shortcuts.are_for(@by_name.keys()) and every _, members in @by_name { members.is_valid() }
-}
+pub spec fn Groups.is_valid(self) -> Bool { @shortcuts.are_for(@by_name.keys()) }

@@ -59,7 +59,7 @@ fn undo(edit groups: Groups, changes: [Change], log: [Holding?]) {
     (group, owner, net) = change.parts()
     if log[at] is some(before) {
       position = groups.find(group) else panic("a change was made in this group")
-      groups.at(position).undo(owner, net, before)
+      groups.at(position).undo(owner, net, before, proof_only(groups.at(position)))
     }
   }
 }
