@@ -27,7 +27,6 @@ pub type Tracker {
   pub readonly peak: Peak,     // The highest that the total has been, and when it first got there.
   pub readonly step: Step,     // How many updates have been accepted.
 }
-  tested claim @groups.is_valid()
   tested claim @total == sum_of_totals(@groups)
   tested claim @peak.amount == sum_of_shares(@groups, @peak.when.step)
   claim @total <= @peak.amount and @peak.when.step <= @step
@@ -79,11 +78,8 @@ pub simd fn Tracker.gain(edit self, group: Str, owner: Str, amount: Amount, time
   }
 
   if amount > Int.max_value() - @total { fail :total_too_large }
-  position = @groups.find_or_add(group)
   now = When { step: @step + 1, time }
-  edit members = @groups.at(position)
-  members.gain(owner, amount, now.step, @peak.when.step)
-  members.end_update(now)
+  @groups.gain(group, owner, amount, now, @peak.when.step)
   @step = now.step
   @total += amount
   @peak.observe(@total, now)
@@ -98,9 +94,7 @@ pub simd fn Tracker.release(edit self, group: Str, owner: Str, amount: Amount) f
   }
 
   if amount == 0 { return @gain(group, owner, 0) }  // This is accepted even in a new group.
-  is_done = @groups.find(group) is some(position)
-    and @groups.at(position).release(owner, amount, @step + 1, @peak.when.step)
-  if not is_done {
+  if not @groups.release(group, owner, amount, @step + 1, @peak.when.step) {
     fail :not_held(Shortfall { group, owner, short_by: amount - @held(group, owner) })
   }
 
@@ -137,13 +131,7 @@ fn apply_nets(
   plan = batch.nets_by_group(changes)
   if first_shortfall(groups, plan) is some(shortfall) { fail :not_held(shortfall) }
   new_total = Amount.of(total + batch.total_net(changes)) else fail :total_too_large
-
-  // Each group is visited once, so none sees a partial result.
-  for group, nets in plan {
-    position = groups.find_or_add(group)
-    groups.at(position).change_all(nets, now, shared_peak)
-  }
-
+  groups.change_all(plan, now, shared_peak)
   new_total
 }
 

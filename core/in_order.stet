@@ -33,13 +33,11 @@ pub inline fn apply(
       return none
     }
 
-    if groups.find(group) is some(position) {
-      edit members = groups.at(position)
-      if members.change_in_place(owner, net, now.step, shared_peak) is some(before) {
-        log[at] = before
-        has_more_to_do |= members.total > members.peak.amount
-        continue
-      }
+    if groups.change_in_place(group, owner, net, now.step, shared_peak) is some(change_made) {
+      (before, is_above_peak) = change_made
+      log[at] = before
+      has_more_to_do |= is_above_peak
+      continue
     }
 
     if net < 0 {
@@ -57,10 +55,7 @@ pub inline fn apply(
 fn undo(edit groups: Groups, changes: [Change], log: [Holding?]) {
   for at, change in reverse changes {
     (group, owner, net) = change.parts()
-    if log[at] is some(before) {
-      position = groups.find(group) else panic("a change was made in this group")
-      groups.at(position).undo(owner, net, before, proof_only(groups.at(position)))
-    }
+    if log[at] is some(before) { groups.undo(group, owner, net, before, proof_only(groups)) }
   }
 }
 
@@ -68,14 +63,11 @@ fn undo(edit groups: Groups, changes: [Change], log: [Holding?]) {
 fn finish(edit groups: Groups, changes: [Change], log: [Holding?], now: When, shared_peak: Step) {
   for at, change in changes {
     if log[at] is none and change is :gain(group, owner, amount) {
-      position = groups.find_or_add(group)
-      groups.at(position).gain(owner, amount, now.step, shared_peak)
+      groups.gain_partway(group, owner, amount, now.step, shared_peak)
     }
   }
 
   for change in changes {
-    if change is :gain(group, _, _) and groups.find(group) is some(position) {
-      groups.at(position).end_update(now)
-    }
+    if change is :gain(group, _, _) { groups.end_update(group, now) }
   }
 }

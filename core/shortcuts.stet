@@ -10,17 +10,25 @@ const max_probes = 4
 const cells_per_name = 8
 
 pub type Shortcuts {
-  names: List<Name> = [],  // By position.
-  cells: List<u32> = [],   // A hash table of positions.
+  pub readonly names: List<Name> = [],  // By position.
+  cells: List<u32> = [],                // A hash table of positions.
 }
+  // No cell leads to a long name, since all of those look alike.
+  claim every position in @cells {
+    position == unused or (@names.get(position) is some(name) and name != naming.too_long)
+  }
 
 pub fn Shortcuts.new() -> Shortcuts { Shortcuts {} }
 
 pub inline fn Shortcuts.find_at_once(self, name: Name) -> Int? {
+  claim if result is some(position) { @leads_to(name, position) }
+
   @find_in_cell(name, @home_of(name))
 }
 
 pub fn Shortcuts.find(self, name: Name) -> Int? {
+  claim if result is some(position) { @leads_to(name, position) }
+
   home = @home_of(name)
   for at in home..home + max_probes {
     if @find_in_cell(name, at) is some(position) { return position }
@@ -36,6 +44,8 @@ inline fn Shortcuts.find_in_cell(self, name: Name, at: Int) -> Int? {
 
 // Gives a name the next position.
 pub fn Shortcuts.push(edit self, text: Str) {
+  claim @names == old @names + [Name(text)]
+
   @names.push(Name(text))
   if @cells.size >= cells_per_name * @names.size { return @link(@names.size - 1) }
 
@@ -44,6 +54,9 @@ pub fn Shortcuts.push(edit self, text: Str) {
 }
 
 fn Shortcuts.link(edit self, position: Int) {
+  proved require 0 <= position < @names.size
+  claim @names == old @names
+
   name = @names[position]
   if name == naming.too_long or position >= unused { return }
   home = @home_of(name)
@@ -56,11 +69,12 @@ fn Shortcuts.link(edit self, position: Int) {
 }
 
 inline fn Shortcuts.home_of(self, name: Name) -> Int {
+  claim 0 <= result <= @cells.size
+
   Int.wrap(name.hash().mul_high(u64(@cells.size)))
 }
 
-// No cell leads to a long name, since all of those look alike.
-pub spec fn Shortcuts.are_for(self, texts: [Text]) -> Bool {
-  @names == texts.map(text => Name(text))
-    and every position in @cells { @names.get(position) != naming.too_long }
+// An unused cell would lead to a name too, if there were more of them than a Map can have.
+pub spec fn Shortcuts.leads_to(self, name: Name, position: Int) -> Bool {
+  @names.get(position) == name and (name != naming.too_long or position == unused)
 }
