@@ -94,9 +94,11 @@ spec fn effect_on(change: Change, group: Str, owner: Str) -> Int {
   }
 }
 
-pub spec fn net_of_all(changes: [Change]) -> Int {
-  changes.sum(change => match change {
+pub spec fn Change.net(self) -> Int {
+  match self {
     :gain(_, _, amount) => amount
     :release(_, _, amount) => -amount
-  })
+  }
 }
+
+pub spec fn net_of_all(changes: [Change]) -> Int { changes.sum(change => change.net()) }

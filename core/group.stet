@@ -178,6 +178,8 @@ pub spec fn Group.is_empty(self) -> Bool {
     and every owner: Text { @owners.holding_of(owner) == Holding {} }
 }
 
+pub spec fn Group.is_within_peak(self) -> Bool { @total <= @peak.amount }
+
 pub spec fn Group.is_older_than(self, step: Int) -> Bool {
   @peak.when.step < step and @owners.is_older_than(step)
 }

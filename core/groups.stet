@@ -2,7 +2,7 @@
 
 part proofs/groups
 
-import ./batch { Nets, net_in, sum_of_nets }
+import ./batch { Change, Nets, net_in, net_of_all, net_of_owner, sum_of_nets }
 import ./group as grouping { Group }
 import ./holding { Holding, Reading }
 import ./name as naming { Name, names_spell_their_texts }
@@ -256,7 +256,7 @@ spec fn Groups.only_changes(self, before: Groups, group: Str, shared_peak: Step)
 // The last update is over, and the one at step `now` hasn't begun.
 pub spec fn Groups.is_settled(self, now: Int, shared_peak: Step) -> Bool {
   shared_peak < now and every name: Text {
-    @group(name).is_older_than(now) and @group(name).total <= @group(name).peak.amount
+    @group(name).is_older_than(now) and @group(name).is_within_peak()
   }
 }
 
@@ -272,6 +272,13 @@ pub spec fn Groups.covers(self, plan: Map<Text, Nets>) -> Bool {
 pub spec fn Groups.differs_by(self, before: Groups, group: Str, owner: Str, net: Int) -> Bool {
   @total() == before.total() + net and every name: Text {
     @group(name).differs_by(before.group(name), owner, if name == group { net } else { 0 })
+  }
+}
+
+// Each owner's amount has changed by its gains less its releases.
+pub spec fn Groups.differs_by_batch(self, before: Groups, changes: [Change]) -> Bool {
+  @total() == before.total() + net_of_all(changes) and every group: Text, owner: Text {
+    @held(group, owner) == before.held(group, owner) + net_of_owner(changes, group, owner)
   }
 }
 
