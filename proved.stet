@@ -7,11 +7,17 @@ pub type Update = single(Change) | batch(List<Change>)
 
 // Returns the tracker as it was at each step.
 pub fn replay(updates: [(Update, Moment?)], group: Str) -> List<Tracker> {
-  tested claim result.last() is some(latest) and remembers_the_peak(latest, result)
-  tested claim result.last() is some(latest) and remembers_the_peak_of(group, latest, result)
+  claim result.last() is some(latest) and remembers_the_peak(latest, result)
+  claim result.last() is some(latest) and remembers_the_peak_of(group, latest, result)
 
   var tracker = Tracker(), history: List<Tracker> = [tracker]
   for (update, time) in updates {
+    invariant history.size == tracker.step + 1 and identical(history[tracker.step], tracker)
+
+    // Both rules hold after every update, and not only after the last.
+    invariant remembers_the_peak(tracker, history)
+    invariant remembers_the_peak_of(group, tracker, history)
+
     if is_accepted(edit tracker, update, time) { history.push(tracker) }
   }
 
@@ -19,8 +25,8 @@ pub fn replay(updates: [(Update, Moment?)], group: Str) -> List<Tracker> {
 }
 
 fn is_accepted(edit tracker: Tracker, update: Update, time: Moment?) -> Bool {
-  tested claim if result {
-    tracker.follows(old tracker, time)
+  claim if result {
+    tracker.follows(old tracker, if update is :single(:release(..)) { none } else { time })
   } else {
     identical(tracker, old tracker)
   }

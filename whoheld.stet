@@ -5,11 +5,14 @@
 
 pub module
 
+part proofs/whoheld
+
 import ./core/batch { Nets, net_in, net_of_all, net_of_owner, sum_of_nets }
 import ./core/breakdown
 import ./core/group { Group }
-import ./core/groups { Groups }
+import ./core/groups as grouping { Groups }
 import ./core/in_order
+import ./core/owners
 import ./core/peak as peaks
 
 pub type Amount = peaks.Amount
@@ -27,11 +30,12 @@ pub type Tracker {
   pub readonly peak: Peak,     // The highest that the total has been, and when it first got there.
   pub readonly step: Step,     // How many updates have been accepted.
 }
-  tested claim @total == sum_of_totals(@groups)
-  tested claim @peak.amount == sum_of_shares(@groups, @peak.when.step)
+  claim @total == @groups.total()
+  claim @peak.amount == @groups.total_at_shared_peak(@peak.when.step)
   claim @total <= @peak.amount and @peak.when.step <= @step
-  tested claim every _, members in @groups.by_name { members.is_older_than(@step + 1) }
-  tested claim every _, members in @groups.by_name {
+  claim @groups.is_settled(@step + 1, @peak.when.step)
+  claim every group: Text {
+    members = @groups.group(group)
     members.total_at_shared_peak(@peak.when.step) <= members.peak.amount
   }
 
@@ -72,8 +76,9 @@ pub fn Tracker.new() -> Tracker {
 pub simd fn Tracker.gain(edit self, group: Str, owner: Str, amount: Amount, time: Moment? = none)
     fails Refusal {
   claim fails == (old @total + amount > Int.max_value())
+  claim never fails :not_held(_)
   claim if fails { identical(self, old self) }
-  tested claim if succeeds {
+  claim if succeeds {
     @differs_by(old self, group, owner, amount) and @follows(old self, time)
   }
 
@@ -83,13 +88,21 @@ pub simd fn Tracker.gain(edit self, group: Str, owner: Str, amount: Amount, time
   @step = now.step
   @total += amount
   @peak.observe(@total, now)
+  proof follows_if_its_groups_do(@groups, @peak, old self, now)
 }
 
 // Takes from what an owner holds.
 pub simd fn Tracker.release(edit self, group: Str, owner: Str, amount: Amount) fails Refusal {
-  tested claim fails == (amount > (old self).held(group, owner))
-  tested claim if fails { identical(self, old self) }
-  tested claim if succeeds {
+  claim fails == (amount > (old self).held(group, owner))
+  claim if fails refusal {
+    refusal is :not_held(shortfall)
+      and shortfall.group == group
+      and shortfall.owner == owner
+      and shortfall.short_by == amount - (old self).held(group, owner)
+  }
+
+  claim if fails { identical(self, old self) }
+  claim if succeeds {
     @differs_by(old self, group, owner, -amount) and @follows(old self, none)
   }
 
@@ -100,14 +113,16 @@ pub simd fn Tracker.release(edit self, group: Str, owner: Str, amount: Amount) f
 
   @step += 1
   @total -= amount
+  proof follows_if_its_groups_do(@groups, @peak, old self, When { step: @step })
 }
 
 // Makes several changes at one moment, or refuses them all. Only their end result is judged, so an
 // amount can move between owners without setting a false record, and their order doesn't matter.
 pub simd fn Tracker.apply(edit self, changes: [Change], time: Moment? = none) fails Refusal {
-  tested claim succeeds == (old self).can_accept(changes)
-  tested claim if fails { identical(self, old self) }
-  tested claim if succeeds {
+  claim succeeds == (old self).can_accept(changes)
+  claim if fails refusal { (old self).is_reason_to_refuse(refusal, changes) }
+  claim if fails { identical(self, old self) }
+  claim if succeeds {
     @differs_by_batch(old self, changes) and @follows(old self, time)
   }
 
@@ -117,6 +132,7 @@ pub simd fn Tracker.apply(edit self, changes: [Change], time: Moment? = none) fa
   @step = now.step
   @total = total
   @peak.observe(@total, now)
+  proof follows_if_its_groups_do(@groups, @peak, old self, now)
 }
 
 // Judges a batch by what each owner gains in all, and makes it unless it's refused. Returns the
@@ -128,18 +144,34 @@ fn apply_nets(
   now: When,
   shared_peak: Step,
 ) -> Amount fails Refusal {
+  proved require groups.is_settled(now.step, shared_peak) and total == groups.total()
+  claim if succeeds {
+    result == groups.total()
+      and groups.differs_by_batch(old groups, changes)
+      and groups.follows(old groups, now, shared_peak)
+  }
+
+  claim if fails refusal {
+    identical(groups, old groups) and explains(refusal, groups, changes)
+  }
+
   plan = batch.nets_by_group(changes)
   if first_shortfall(groups, plan) is some(shortfall) { fail :not_held(shortfall) }
+  proof grouping.groups_end_within_total(groups, plan)
   new_total = Amount.of(total + batch.total_net(changes)) else fail :total_too_large
   groups.change_all(plan, now, shared_peak)
   new_total
 }
 
 fn first_shortfall(groups: Groups, plan: Map<Text, Nets>) -> Shortfall? {
+  proved require every group: Text, owner: Text {
+    i128.min_value() < net_in(plan, group, owner) <= i128.max_value() - Int.max_value()
+  }
+
   claim if result is some(Shortfall { group, owner, short_by }) {
-    short_by > 0 and group_in(groups, group).held(owner) + net_in(plan, group, owner) == -short_by
+    short_by > 0 and groups.held(group, owner) + net_in(plan, group, owner) == -short_by
   } else {
-    every group, nets in plan { group_in(groups, group).covers(nets) }
+    groups.covers(plan)
   }
 
   for group, nets in plan {
@@ -154,24 +186,38 @@ fn first_shortfall(groups: Groups, plan: Map<Text, Nets>) -> Shortfall? {
 
 // What an owner holds now. Here and below, a name that has never been used holds nothing.
 pub fn Tracker.held(self, group: Str, owner: Str) -> Amount {
+  claim result == @groups.held(group, owner)
+
   @groups.get(group)?.held(owner) else 0
 }
 
 // What an owner held when the shared total peaked.
 pub fn Tracker.held_at_peak(self, group: Str, owner: Str) -> Amount {
+  claim result == @groups.group(group).amount(owner, :shared_peak(@peak.when.step))
+
   @groups.get(group)?.held_at_shared_peak(owner, @peak.when.step) else 0
 }
 
 // What an owner held when its own group peaked.
 pub fn Tracker.held_at_group_peak(self, group: Str, owner: Str) -> Amount {
+  claim result == @groups.group(group).amount(owner, @groups.group(group).own_peak())
+
   @groups.get(group)?.held_at_own_peak(owner) else 0
 }
 
 // What a group's owners hold now.
-pub fn Tracker.group_total(self, group: Str) -> Amount { @groups.get(group)?.total else 0 }
+pub fn Tracker.group_total(self, group: Str) -> Amount {
+  claim result == @groups.group(group).total
+
+  @groups.get(group)?.total else 0
+}
 
 // The most that a group has held, which needn't have been when the shared total peaked.
-pub fn Tracker.group_peak(self, group: Str) -> Peak { @groups.get(group)?.peak else Peak {} }
+pub fn Tracker.group_peak(self, group: Str) -> Peak {
+  claim result == @groups.group(group).peak
+
+  @groups.get(group)?.peak else Peak {}
+}
 
 // Who held the shared peak, with the largest share first. Owners who held nothing are left out.
 pub fn Tracker.shares_at_peak(self) -> List<Share> {
@@ -217,7 +263,7 @@ pub fn Tracker.group_peaks(self) -> List<GroupPeak> {
 // be more than an Int holds, even though each peak fits in one.
 pub fn Tracker.saved_by_sharing(self) -> i128 {
   claim result == @sum_of_group_peaks() - @peak.amount
-  tested claim result >= 0
+  claim result >= 0
 
   var separate = i128(0)
   for _, members in @groups.by_name { separate += members.peak.amount }
@@ -226,14 +272,6 @@ pub fn Tracker.saved_by_sharing(self) -> i128 {
 
 pub spec fn Tracker.sum_of_group_peaks(self) -> Int {
   @groups.by_name.values().sum(members => members.peak.amount)
-}
-
-spec fn sum_of_totals(groups: Groups) -> Int {
-  groups.by_name.values().sum(members => members.total)
-}
-
-spec fn sum_of_shares(groups: Groups, shared_peak: Step) -> Int {
-  groups.by_name.values().sum(members => members.total_at_shared_peak(shared_peak))
 }
 
 // One owner's amount has changed by `net`, and nobody else's has.
@@ -248,6 +286,18 @@ pub spec fn Tracker.differs_by(self, before: Tracker, group: Str, owner: Str, ne
 pub spec fn Tracker.can_accept(self, changes: [Change]) -> Bool {
   @total + net_of_all(changes) <= Int.max_value() and every group: Text, owner: Text {
     @held(group, owner) + net_of_owner(changes, group, owner) >= 0
+  }
+}
+
+// A shortfall is a real one, and a total that's too large is only reported if nobody is short.
+pub spec fn Tracker.is_reason_to_refuse(self, refusal: Refusal, changes: [Change]) -> Bool {
+  match refusal {
+    :not_held(Shortfall { group, owner, short_by }) =>
+      short_by > 0 and @held(group, owner) + net_of_owner(changes, group, owner) == -short_by
+    :total_too_large => @total + net_of_all(changes) > Int.max_value()
+      and every group: Text, owner: Text {
+        @held(group, owner) + net_of_owner(changes, group, owner) >= 0
+      }
   }
 }
 
@@ -290,6 +340,3 @@ pub spec fn Tracker.group_peak_follows(self, before: Tracker, group: Str, now: W
     }
   }
 }
-
-// A group that has never been used is the same as an empty one.
-spec fn group_in(groups: Groups, group: Str) -> Group { groups.get(group) else Group() }

@@ -1,0 +1,41 @@
+// Lemmas that carry what's proved of the groups up to the whole tracker.
+
+part of whoheld
+
+spec fn explains(refusal: Refusal, groups: Groups, changes: [Change]) -> Bool {
+  match refusal {
+    :not_held(Shortfall { group, owner, short_by }) =>
+      short_by > 0 and groups.held(group, owner) + net_of_owner(changes, group, owner) == -short_by
+    :total_too_large => groups.total() + net_of_all(changes) > Int.max_value()
+      and every group: Text, owner: Text {
+        groups.held(group, owner) + net_of_owner(changes, group, owner) >= 0
+      }
+  }
+}
+
+// All that a Tracker claims of its groups still holds after an update, whether or not it's a
+// record.
+proof fn follows_if_its_groups_do(groups: Groups, peak: Peak, before: Tracker, now: When) {
+  require now.step == before.step + 1 and groups.follows(before.groups, now, before.peak.when.step)
+  require if groups.total() > before.peak.amount {
+    peak.amount == groups.total() and peak.when == now
+  } else {
+    peak == before.peak
+  }
+
+  claim peak.amount == groups.total_at_shared_peak(peak.when.step)
+  claim groups.is_settled(now.step + 1, peak.when.step)
+  claim every group: Text {
+    groups.group(group).total_at_shared_peak(peak.when.step) <= groups.group(group).peak.amount
+  }
+
+  prove every group: Text {
+    groups.group(group).total_at_shared_peak(now.step) == groups.group(group).total
+  } by {
+    owners.sums_at_latest_step(groups.group(group).owners, now.step)
+  }
+
+  prove every _, members in groups.by_name {
+    members.total_at_shared_peak(now.step) == members.total
+  }
+}
