@@ -9,9 +9,9 @@ part proofs/whoheld
 
 import ./core/batch { Nets, net_in, net_of_all, net_of_owner, sum_of_nets }
 import ./core/breakdown
-import ./core/group { Group }
 import ./core/groups as grouping { Groups }
 import ./core/in_order
+import ./core/listing
 import ./core/owners
 import ./core/peak as peaks
 
@@ -20,7 +20,7 @@ pub type Step = peaks.Step
 pub type When = peaks.When
 pub type Peak = peaks.Peak
 pub type Change = batch.Change  // :gain(group, owner, amount) or :release(group, owner, amount)
-pub type Share = breakdown.Share
+pub type Share = listing.Share
 
 pub data GroupPeak { group: Text, peak: Peak }
 
@@ -221,41 +221,41 @@ pub fn Tracker.group_peak(self, group: Str) -> Peak {
 
 // Who held the shared peak, with the largest share first. Owners who held nothing are left out.
 pub fn Tracker.shares_at_peak(self) -> List<Share> {
-  tested claim result.sum(share => share.amount) == @peak.amount
-  tested claim every share: Share {
-    result.has(share)
-      == (share.amount > 0 and share.amount == @held_at_peak(share.group, share.owner))
+  claim result.sum(share => share.amount) == @peak.amount
+  claim every share: Share {
+    result.count_of(share)
+      == Int(share.amount > 0 and share.amount == @held_at_peak(share.group, share.owner))
   }
 
-  var groups = List<(Str, read Group)>()
-  for name, members in @groups.by_name { groups.push((name, members)) }
-  groups.sort_by(((name, _)) => name)
-  breakdown.of(groups, holding => holding.at_shared_peak(@peak.when.step))
+  breakdown.of_all(@groups, @peak.when.step)
 }
 
 // Who held a group's own peak, listed in the same way.
 pub fn Tracker.shares_at_group_peak(self, group: Str) -> List<Share> {
-  tested claim result.sum(share => share.amount) == @group_peak(group).amount
-  tested claim every share: Share {
-    result.has(share)
-      == (share.group == group
+  claim result.sum(share => share.amount) == @group_peak(group).amount
+  claim every share: Share {
+    result.count_of(share) == Int(
+      share.group == group
         and share.amount > 0
-        and share.amount == @held_at_group_peak(group, share.owner))
+        and share.amount == @held_at_group_peak(group, share.owner)
+    )
   }
 
   members = @groups.get(group) else return []
-  breakdown.of([(group, members)], holding => holding.at_group_peak(members.peak.when.step))
+  breakdown.of_group(group, members)
 }
 
 // The own peak of each group that has ever held anything, with the highest first.
 pub fn Tracker.group_peaks(self) -> List<GroupPeak> {
-  tested claim every row: GroupPeak {
-    result.has(row) == (row.peak.amount > 0 and row.peak == @group_peak(row.group))
+  claim every row: GroupPeak {
+    result.count_of(row) == Int(row.peak.amount > 0 and row.peak == @group_peak(row.group))
   }
 
   var rows = @groups.by_name.map((group, members) => GroupPeak { group, peak: members.peak })
+  prove rows.all_distinct(row => row.group)
   rows.retain(row => row.peak.amount > 0)
   rows.sort_by(row => (-row.peak.amount, row.group[..]))
+  proof each_row_is_listed_once(rows)
   rows
 }
 

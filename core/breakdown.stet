@@ -1,59 +1,85 @@
-// Lists shares with the largest first. Equal ones go by name, so that a report doesn't depend on
-// the order within a batch.
-//
-// The shares are sorted as plain rows, and their Texts are only made afterward, in the order that
-// the caller will read them.
+// Lists who held a peak.
+
+part proofs/breakdown
 
 import ./group { Group }
-import ./holding { Holding }
-import ./name { Name, Spellings }
-import ./peak { Amount }
+import ./groups { Groups }
+import ./holding { Reading }
+import ./listing { Listing, Share }
+import ./owners as owning
+import ./peak { Step }
 
-// What one owner held at a peak.
-pub data Share { group: Text, owner: Text, amount: Amount }
+pub fn of_all(groups: Groups, shared_peak: Step) -> List<Share> {
+  spec reading = Reading.shared_peak(shared_peak)
+  claim lists_all(result, groups, reading)
+  claim result.sum(share => share.amount) == groups.total_at_shared_peak(shared_peak)
 
-type Row { amount: Amount, group: Int, owner: Name }
+  in_order = sorted_by_name(groups)
+  names = in_order.map(((name, _)) => name)
+  var listing = Listing(names)
+  for at, (_, members) in in_order {
+    invariant listing.group_names() == names
+    invariant every share: Share {
+      is_done = names[..at].has(share.group)
+      listing.times(share) == Int(is_done and has_share(groups.group(share.group), share, reading))
+    }
 
-// The groups have to be in order of name. Owners whose amount is 0 are left out.
-pub fn of(groups: [(Str, read Group)], amount_of: pure fn(Holding) -> Amount) -> List<Share> {
-  var rows = List<Row>(), spellings = Spellings()
-  for group, (_, members) in groups {
-    members.owners.each_share(edit spellings, amount_of, (owner, amount) => {
-      rows.push(Row { amount, group, owner })
-    })
+    members.owners.list(edit listing, at, :shared_peak(shared_peak))
   }
 
-  rows.sort_by_int(row => -row.amount)  // This is stable, so it keeps the groups in order.
-
-  // That leaves the ties within a group. Packed names can be compared as they are.
-  are_all_packed = spellings.is_empty()
-  ties = ties_in(rows)
-  if are_all_packed {
-    for (start, end) in ties { rows[start..end].sort_by(row => row.owner.sort_key()) }
-  }
-
-  var shares = rows.map(row => Share {
-    group: groups[row.group].0,
-    owner: spellings.take_text(row.owner),
-    amount: row.amount,
-  })
-
-  if not are_all_packed {
-    for (start, end) in ties { shares[start..end].sort_by(share => share.owner[..]) }
-  }
-
+  shares = listing.largest_first()
+  proof all_add_up(shares, groups, shared_peak)
   shares
 }
 
-// Returns where each run of rows with the same amount and group starts and ends, if it has several.
-fn ties_in(rows: [Row]) -> List<(Int, Int)> {
-  var ties = List<(Int, Int)>(), start = 0
-  for at, row in rows {
-    if row.amount == rows[start].amount and row.group == rows[start].group { continue }
-    if at - start > 1 { ties.push((start, at)) }
-    start = at
+fn sorted_by_name(groups: Groups) -> List<(Str, read Group)> {
+  claim result.all_distinct(((name, _)) => name)
+  claim every (name, members) in result { identical(groups.by_name.get(name), members) }
+  claim every name, _ in groups.by_name { result.any(((listed, _)) => listed == name) }
+
+  var pairs = List<(Str, read Group)>()
+  for name, members in groups.by_name {
+    invariant pairs.all_distinct(((listed, _)) => listed)
+    invariant every (listed, found) in pairs {
+      not _rest.has(listed) and identical(groups.by_name.get(listed), found)
+    }
+
+    invariant every each, _ in groups.by_name {
+      _rest.has(each) or pairs.any(((listed, _)) => listed == each)
+    }
+
+    pairs.push((name, members))
   }
 
-  if rows.size - start > 1 { ties.push((start, rows.size)) }
-  ties
+  pairs.sort_by(((name, _)) => name)
+  pairs
+}
+
+pub fn of_group(name: Str, members: Group) -> List<Share> {
+  claim lists_group(result, name, members, members.own_peak())
+  claim result.sum(share => share.amount) == members.peak.amount
+
+  names = [name]
+  var listing = Listing(names)
+  members.owners.list(edit listing, 0, :group_peak(members.peak.when.step))
+  shares = listing.largest_first()
+  proof one_group_adds_up(shares, name, members, members.own_peak())
+  shares
+}
+
+spec fn has_share(members: Group, share: Share, reading: Reading) -> Bool {
+  share.amount > 0 and share.amount == members.amount(share.owner, reading)
+}
+
+// Each share is listed once, and nothing else is.
+spec fn lists_all(shares: [Share], groups: Groups, reading: Reading) -> Bool {
+  every share: Share {
+    shares.count_of(share) == Int(has_share(groups.group(share.group), share, reading))
+  }
+}
+
+spec fn lists_group(shares: [Share], name: Str, members: Group, reading: Reading) -> Bool {
+  every share: Share {
+    shares.count_of(share) == Int(share.group == name and has_share(members, share, reading))
+  }
 }

@@ -1,9 +1,9 @@
 // The holdings of a group that has had several owners, by name. Owners, in owners.stet, says what
 // each of the methods does.
 
-import ./holding { Holding, Steps }
-import ./name as naming { Name, Spellings, names_spell_their_texts, packs_its_spelling }
-import ./peak { Amount }
+import ./holding { Holding, Reading, Steps }
+import ./listing { Listing, Share }
+import ./name as naming { Name, names_spell_their_texts, packs_its_spelling }
 import ./proofs/maps { is_edit_at }
 import ./table { Place, Table, edit_is_undone, edit_moves_nobody }
 
@@ -38,21 +38,40 @@ inline fn Crowd.find(self, owner: Str) -> Place? {
   if naming.fits(owner) { @table.find(Name(owner)) } else { none }
 }
 
-pub inline fn Crowd.each_share(
-  self,
-  edit spellings: Spellings,
-  amount_of: pure fn(Holding) -> Amount,
-  visit: fn(Name, Amount),
-) {
+pub inline fn Crowd.list(self, edit listing: Listing, group: Int, reading: Reading) {
+  proved require listing.has_group(group)
+  claim listing.has_groups_of(old listing)
+  claim every share: Share {
+    listing.times(share)
+      == (old listing).times(share)
+        + Int(listing.is_for(share, group, @holding_of(share.owner).amount(reading)))
+  }
+
+  proof names_spell_their_texts()
   var walk = @table.walk()
   while @table.next(edit walk) is some((name, holding)) {
-    invariant @table.has_walk(walk)
+    invariant @table.has_walk(walk) and listing.has_groups_of(old listing)
+    invariant every share: Share {
+      is_done = not @others.has(share.owner) and not @table.is_ahead(walk, Name(share.owner))
+      listing.times(share)
+        == (old listing).times(share)
+          + Int(is_done and listing.is_for(share, group, @holding_of(share.owner).amount(reading)))
+    }
 
-    if amount_of(holding) > 0 { visit(name, amount_of(holding)) }
+    proof packs_its_spelling(name)
+    listing.add_packed(group, name, holding.amount(reading))
   }
 
   for owner, holding in @others {
-    if amount_of(holding) > 0 { visit(spellings.add(owner), amount_of(holding)) }
+    invariant listing.has_groups_of(old listing)
+    invariant every share: Share {
+      is_done = not _rest.has(share.owner)
+      listing.times(share)
+        == (old listing).times(share)
+          + Int(is_done and listing.is_for(share, group, @holding_of(share.owner).amount(reading)))
+    }
+
+    listing.add(group, owner, holding.amount(reading))
   }
 }
 

@@ -47,16 +47,17 @@ inline fn in_order(word: u64) -> u64 {
 }
 
 pub fn Name.text(self) -> Text {
-  claim if @is_valid() { result == @spelling() }
+  proved require @is_valid()
+  claim result == @spelling()
 
   var bytes = [u8(0); max_size]
   bytes.store_le64(0, ~@low)
   bytes.store_le64(8, ~@high)
   size = (@low.bit_width() + 7) / 8 + (@high.bit_width() + 7) / 8
-  prove if @is_valid() { size == @spelling().size }
+  prove size == @spelling().size
   prove every k in 0..16 { bytes[k] == 255 - @byte(k) }
-  prove if @is_valid() { bytes[..size] == @spelling() }
-  bytes[..size].utf8() else panic("a name is packed from a text")
+  prove bytes[..size] == @spelling()
+  bytes[..size].utf8() else never
 }
 
 // Keeps texts that aren't packed, and gives each a Name to stand for it. Those start with padding
@@ -66,6 +67,13 @@ pub type Spellings { texts: List<Text> = [] }
 pub fn Spellings.new() -> Spellings { Spellings {} }
 
 pub fn Spellings.add(edit self, text: Str) -> Name {
+  claim @knows(result) and not (old self).knows(result) and @text_of(result) == text
+  claim not result.is_valid()
+  claim every name: Name {
+    if (old self).knows(name) { @knows(name) and @text_of(name) == (old self).text_of(name) }
+  }
+
+  proof stand_ins_are_not_packed()
   @texts.push(text)
   Name { low: 0, high: u64(@texts.size) }
 }
@@ -74,11 +82,27 @@ pub fn Spellings.is_empty(self) -> Bool { @texts.is_empty() }
 
 // Returns the text of any Name. One that's kept here is moved out, so it can only be taken once.
 pub inline fn Spellings.take_text(edit self, name: Name) -> Text {
+  proved require @knows(name)
+  claim result == (old self).text_of(name)
+  claim every other: Name {
+    @knows(other) == (old self).knows(other)
+      and ((other == name and not name.is_valid()) or @text_of(other) == (old self).text_of(other))
+  }
+
+  proof stand_ins_are_not_packed()
   if name.low == 0 and name.high != 0 {
     replace(edit @texts[Int(name.high) - 1], "")
   } else {
     name.text()
   }
+}
+
+pub spec fn Spellings.knows(self, name: Name) -> Bool {
+  name.is_valid() or (name.low == 0 and 1 <= name.high <= @texts.size)
+}
+
+pub spec fn Spellings.text_of(self, name: Name) -> Text {
+  if name.is_valid() { name.spelling() } else if @knows(name) { @texts[name.high - 1] } else { "" }
 }
 
 spec fn Name.byte(self, k: Int) -> u8 {

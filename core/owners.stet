@@ -5,8 +5,9 @@ part proofs/owners
 
 import ./crowd { Crowd }
 import ./holding { Holding, Reading, Steps }
-import ./name as naming { Name, Spellings, names_spell_their_texts, packs_its_spelling }
-import ./peak { Amount, Step }
+import ./listing { Listing, Share }
+import ./name as naming { Name, names_spell_their_texts, packs_its_spelling }
+import ./peak { Step }
 
 pub type Owners = one(Name, Holding) | several(Crowd)
 
@@ -28,18 +29,23 @@ pub fn Owners.get(self, owner: Str) -> Holding {
   }
 }
 
-// Visits each owner whose amount isn't 0.
-pub inline fn Owners.each_share(
-  self,
-  edit spellings: Spellings,
-  amount_of: pure fn(Holding) -> Amount,
-  visit: fn(Name, Amount),
-) {
+// Adds a share for each owner whose amount isn't 0.
+pub inline fn Owners.list(self, edit listing: Listing, group: Int, reading: Reading) {
+  proved require @is_valid() and listing.has_group(group)
+  claim listing.has_groups_of(old listing)
+  claim every share: Share {
+    listing.times(share)
+      == (old listing).times(share)
+        + Int(listing.is_for(share, group, @holding_of(share.owner).amount(reading)))
+  }
+
+  proof names_spell_their_texts()
   match self {
     :one(name, holding) => {
-      if amount_of(holding) > 0 { visit(name, amount_of(holding)) }
+      proof packs_its_spelling(name)
+      listing.add_packed(group, name, holding.amount(reading))
     }
-    :several(crowd) => crowd.each_share(edit spellings, amount_of, visit)
+    :several(crowd) => crowd.list(edit listing, group, reading)
   }
 }
 

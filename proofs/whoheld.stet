@@ -39,3 +39,10 @@ proof fn follows_if_its_groups_do(groups: Groups, peak: Peak, before: Tracker, n
     members.total_at_shared_peak(now.step) == members.total
   }
 }
+
+proof fn each_row_is_listed_once(rows: [GroupPeak]) {
+  require rows.all_distinct(row => row.group)
+  claim every row: GroupPeak { rows.count_of(row) == Int(rows.has(row)) }
+
+  if rows.size > 0 { each_row_is_listed_once(rows[..rows.size - 1]) }
+}

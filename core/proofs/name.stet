@@ -29,6 +29,16 @@ pub proof fn packs_its_spelling(name: Name) {
   same_bytes(name, Name(name.spelling()))
 }
 
+proof fn stand_ins_are_not_packed() {
+  claim every name: Name { not (name.is_valid() and name.low == 0 and name.high != 0) } by {
+    if name.is_valid() and name.low == 0 {
+      has_no_padding(name.spelling().bytes)
+      prove name.byte(0) == 0 and name.spelling().size == 0
+      same_bytes(name, Name { low: 0, high: 0 })
+    }
+  }
+}
+
 proof fn spells_what_it_packs(name: Name, text: Str) {
   require name.packs(text)
   claim name.spelling() == text

@@ -1,0 +1,33 @@
+// What a listing's rows stand for, and why sorting them loses and repeats none.
+
+part of listing
+
+spec fn share_of(row: Row, groups: [Str], spellings: Spellings) -> Share {
+  group = groups.get(row.group) else ""
+  Share { group, owner: spellings.text_of(row.owner), amount: row.amount }
+}
+
+spec fn shares_of(rows: [Row], groups: [Str], spellings: Spellings) -> [Share] {
+  rows.map(row => share_of(row, groups, spellings))
+}
+
+// A text that isn't packed can only be taken once, so no two rows may stand for the same one.
+spec fn can_spell(rows: [Row], groups: [Str], spellings: Spellings) -> Bool {
+  (every row in rows { 0 <= row.group < groups.size and spellings.knows(row.owner) })
+    and every name: Name { name.is_valid() or rows.count(row => row.owner == name) <= 1 }
+}
+
+proof fn order_is_ignored(rows: [Row], listed: [Row], groups: [Str], spellings: Spellings) {
+  require is_permutation(rows, listed) and can_spell(listed, groups, spellings)
+  claim can_spell(rows, groups, spellings)
+  claim is_permutation(shares_of(rows, groups, spellings), shares_of(listed, groups, spellings))
+
+  permutation_map(rows, listed, row => share_of(row, groups, spellings))
+}
+
+proof fn stand_ins_are_used_once(rows: [Row], groups: [Str], spellings: Spellings) {
+  require can_spell(rows, groups, spellings)
+  claim every j in 0..rows.size {
+    every i in 0..j { rows[i].owner != rows[j].owner or rows[i].owner.is_valid() }
+  }
+}
