@@ -7,6 +7,8 @@ pub module
 
 part proofs/whoheld
 
+must only panic explicitly
+
 import ./core/batch { Nets, net_in, net_of_all, net_of_owner, sum_of_nets }
 import ./core/breakdown
 import ./core/groups as grouping { Groups }
@@ -83,7 +85,7 @@ pub simd fn Tracker.gain(edit self, group: Str, owner: Str, amount: Amount, time
   }
 
   if amount > Int.max_value() - @total { fail :total_too_large }
-  now = When { step: @step + 1, time }
+  now = When { step: @next_step(), time }
   @groups.gain(group, owner, amount, now, @peak.when.step)
   @step = now.step
   @total += amount
@@ -107,7 +109,7 @@ pub simd fn Tracker.release(edit self, group: Str, owner: Str, amount: Amount) f
   }
 
   if amount == 0 { return @gain(group, owner, 0) }  // This is accepted even in a new group.
-  if not @groups.release(group, owner, amount, @step + 1, @peak.when.step) {
+  if not @groups.release(group, owner, amount, @next_step(), @peak.when.step) {
     fail :not_held(Shortfall { group, owner, short_by: amount - @held(group, owner) })
   }
 
@@ -126,13 +128,17 @@ pub simd fn Tracker.apply(edit self, changes: [Change], time: Moment? = none) fa
     @differs_by_batch(old self, changes) and @follows(old self, time)
   }
 
-  now = When { step: @step + 1, time }
+  now = When { step: @next_step(), time }
   total = in_order.apply(edit @groups, changes, @total, now, @peak.when.step)
     else apply_nets(edit @groups, changes, @total, now, @peak.when.step)
   @step = now.step
   @total = total
   @peak.observe(@total, now)
   proof follows_if_its_groups_do(@groups, @peak, old self, now)
+}
+
+inline fn Tracker.next_step(self) -> Step {
+  Step.of(@step + 1) else panic("a tracker can count at most 2^56 updates")
 }
 
 // Judges a batch by what each owner gains in all, and makes it unless it's refused. Returns the

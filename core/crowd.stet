@@ -50,6 +50,7 @@ pub inline fn Crowd.list(self, edit listing: Listing, group: Int, reading: Readi
   proof names_spell_their_texts()
   var walk = @table.walk()
   while @table.next(edit walk) is some((name, holding)) {
+    decreases @table.rest_of(walk)
     invariant @table.has_walk(walk) and listing.has_groups_of(old listing)
     invariant every share: Share {
       is_done = not @others.has(share.owner) and not @table.is_ahead(walk, Name(share.owner))
@@ -188,6 +189,7 @@ fn Crowd.rebuild(edit self, steps: Steps) {
   proof names_spell_their_texts()
   var rebuilt = Table(@table.size, steps.now), walk = @table.walk()
   while @table.next(edit walk) is some((name, holding)) {
+    decreases @table.rest_of(walk)
     invariant @table.has_walk(walk) and rebuilt.can_add_at(steps.now)
     invariant every owner, _ in @others { rebuilt.holding_of(Name(owner)) is none }
     invariant every owner: Text {
@@ -220,11 +222,12 @@ fn Crowd.sweep_if_due(edit self, steps: Steps) {
   @kept_by_last_sweep = @others.size
 }
 
-// This is for claims and tests.
+// This is for tests.
 pub fn Crowd.holdings(self) -> List<Holding> {
   var holdings = @others.values()
   var walk = @table.walk()
   while @table.next(edit walk) is some((_, holding)) {
+    decreases @table.rest_of(walk)
     invariant @table.has_walk(walk)
 
     holdings.push(holding)

@@ -149,7 +149,7 @@ pub fn Owners.undo(edit self, owner: Str, before: Holding, earlier: ProofOnly<Ow
   }
 }
 
-// This is for claims and tests.
+// This is for tests.
 pub fn Owners.holdings(self) -> List<Holding> {
   match self {
     :one(_, holding) => [holding]

@@ -305,7 +305,7 @@ pub inline fn Table.walk(self) -> Walk {
 
 pub inline fn Table.next(self, edit walk: Walk) -> (Name, Holding)? {
   proved require @has_walk(walk)
-  claim @has_walk(walk)
+  claim @has_walk(walk) and (result is none or 0 <= @rest_of(walk) < @rest_of(old walk))
   claim if result is some((name, holding)) {
     @holding_of(name) == holding and @is_ahead(old walk, name) and every other: Name {
       @is_ahead(walk, other) == (other != name and @is_ahead(old walk, other))
@@ -315,7 +315,7 @@ pub inline fn Table.next(self, edit walk: Walk) -> (Name, Holding)? {
   }
 
   while walk.lanes_left == 0 {
-    invariant @has_walk(walk)
+    invariant @has_walk(walk) and @rest_of(walk) <= @rest_of(old walk)
     invariant every name: Name { @is_ahead(walk, name) == @is_ahead(old walk, name) }
 
     bucket = walk.bucket + 1
@@ -395,6 +395,11 @@ pub spec fn Table.has_walk(self, walk: Walk) -> Bool {
       walk.bucket >= 0 and is_used(@tags, Place { bucket: walk.bucket, lane })
     }
   }
+}
+
+// A number that gets smaller with each owner who is visited.
+pub spec fn Table.rest_of(self, walk: Walk) -> Int {
+  (@tags.size - walk.bucket) * (1 << 64) + walk.lanes_left
 }
 
 pub spec fn Table.is_ahead(self, walk: Walk, name: Name) -> Bool {
