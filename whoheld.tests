@@ -180,3 +180,58 @@ test "equal shares go by bytes, whatever the names' lengths and however they're 
   expect tracker.shares_at_peak().map(share => "{share.group}/{share.owner}")
     == ["a group with a long name", "web"].flat_map(group => owners.map(owner => "{group}/{owner}"))
 }
+
+test "a refusal names the first listed owner who is short, in the first listed group that has any" {
+  var tracker = Tracker()
+  for group in ["jobs", "mail", "web"] {
+    for owner in ["a", "m", "z"] { tracker.gain(group, owner, 5) }
+  }
+
+  // A group and an owner are listed by their first change, even if that's a gain. The one that's
+  // named isn't the first or last by name, by age, by its shortfall, or to run short.
+  expect tracker.apply([
+    :release("spare", "a", 0),
+    :gain("mail", "fine", 1),
+    :release("web", "z", 6),
+    :gain("mail", "m", 1),
+    :release("jobs", "a", 50),
+    :release("mail", "z", 7),
+    :release("mail", "m", 9),
+    :release("mail", "a", 9),
+  ]) fails :not_held(Shortfall { group: "mail", owner: "m", short_by: 3 })
+}
+
+test "an owner who is only short partway through a batch isn't the one that's named" {
+  var tracker = Tracker()
+  expect tracker.apply([
+    :release("web", "a", 4),
+    :release("web", "b", 2),
+    :gain("web", "a", 4),
+  ]) fails :not_held(Shortfall { group: "web", owner: "b", short_by: 2 })
+}
+
+test "a shortfall is reported ahead of a total that's too large" {
+  var tracker = Tracker()
+  tracker.gain("web", "cache", 5)
+  var changes: List<Change> = [:gain("jobs", "backup", Int.max_value()), :gain("jobs", "logs", 9)]
+  expect tracker.apply(changes) fails :total_too_large
+
+  changes.insert(each(0..=2), :release("web", "cache", 6))
+  expect tracker.apply(changes) fails :not_held(Shortfall {
+    group: "web",
+    owner: "cache",
+    short_by: 1,
+  })
+}
+
+test "each group's peak is listed once, and equal ones go by name" {
+  long = "a group with a long name"
+  var tracker = Tracker()
+  for _ in 0..2 {
+    for group in ["web", long, "jobs", "mail"] { tracker.gain(group, "x", 2) }
+  }
+
+  tracker.gain("mail", "y", 1)
+  expect tracker.group_peaks().map(row => "{row.group}={row.peak.amount}")
+    == ["mail=5", "{long}=4", "jobs=4", "web=4"]
+}
