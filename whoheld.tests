@@ -235,3 +235,66 @@ test "each group's peak is listed once, and equal ones go by name" {
   expect tracker.group_peaks().map(row => "{row.group}={row.peak.amount}")
     == ["mail=5", "{long}=4", "jobs=4", "web=4"]
 }
+
+// The slots count steps in 32 bits. Each of these is the last step before some later updates, which
+// then reach that limit one at a time, or are far past it.
+fn any_late_step() -> Step { each(each((1 << 32) - 2..(1 << 32) + 4), 1 << 50) }
+
+fn web_at_late_step(step: Step) -> Tracker {
+  var tracker = Tracker()
+  for owner in ["ann", "bo", "cy", "an owner with a long name"] { tracker.gain("web", owner, 10) }
+  tracker.gain("jobs", "backup", 10)
+  tracker.release("web", "ann", 4)
+  tracker.step = step
+  tracker
+}
+
+fn listed(shares: [Share]) -> List<Text> {
+  shares.map(share => "{share.owner.first_bytes(3)}={share.amount}")
+}
+
+test "a batch is made after more steps than fit in 32 bits" {
+  late = any_late_step()
+  var tracker = web_at_late_step(late)
+  at_first = tracker.shares_at_peak()
+
+  var changes: List<Change> = [:release("web", "bo", 3), :release("jobs", "backup", 1)]
+  changes.insert(each(0, 2), :gain("web", each("cy", "dee"), 2))
+  tracker.apply(changes)
+  expect tracker.step == late + 1 and tracker.total == 44 and tracker.held("web", "bo") == 7
+  expect tracker.peak == Peak { amount: 50, when: When { step: 5 } }
+  expect tracker.shares_at_peak() == at_first
+  expect listed(tracker.shares_at_group_peak("web")) == ["an =10", "ann=10", "bo=10", "cy=10"]
+
+  // This has only gains, so it's made in order. It sets both records, which the next one leaves.
+  tracker.apply([:gain("web", "ann", 20), :gain("web", "eve", 1), :gain("web", "bo", 1)])
+  tracker.apply([:release("web", "ann", 26), :release("web", "eve", 1)])
+  expect tracker.peak == Peak { amount: 66, when: When { step: late + 2 } }
+  expect tracker.group_peak("web") == Peak { amount: 57, when: When { step: late + 2 } }
+  expect ["ann", "bo", "eve"].map(owner => tracker.held_at_peak("web", owner)) == [26, 8, 1]
+  expect ["ann", "bo", "eve"].map(owner => tracker.held_at_group_peak("web", owner)) == [26, 8, 1]
+  expect tracker.total == 39 and tracker.held("web", "ann") == 0
+}
+
+test "a batch is refused after more steps than fit in 32 bits, and leaves no trace" {
+  var tracker = web_at_late_step(any_late_step())
+  if each(false, true) { tracker.gain("web", "cy", 1) }  // This may rebuild the table first.
+  before = copy tracker
+
+  changes: List<Change> = [
+    :release("jobs", "backup", 1),
+    :release("web", "an owner with a long name", 2),
+    :gain("web", "bo", 3),
+    :gain("web", "dee", 3),
+    :release("web", "cy", 1),
+  ]
+  expect tracker.apply(changes + [:release("web", "ann", 7)]) fails :not_held(Shortfall {
+    group: "web",
+    owner: "ann",
+    short_by: 1,
+  })
+
+  expect tracker == before
+  expect tracker.apply(changes + [:gain("web", "ann", Int.max_value())]) fails :total_too_large
+  expect tracker == before
+}
