@@ -2,6 +2,7 @@
 // of time.
 
 import whoheld { Tracker }
+import ./names { Naming, names_for }
 
 const owners = 100_000
 
@@ -19,4 +20,35 @@ test "every one of many batches sets a record" {
   var tracker = Tracker()
   for n in 0..owners { tracker.apply([:gain("{n % groups}", "{n}", 1)]) }
   expect tracker.peak.amount == owners and tracker.group_peaks().size == groups
+}
+
+test "updates stay cheap if the owners' names or the groups' are long, or collide" {
+  names = names_for(each(Naming.long, :colliding), owners / 2)
+  are_groups = each(false, true)
+  pairs = names.map(name => if are_groups { (name[..], "only") } else { ("web", name[..]) })
+  var tracker = Tracker()
+  for (group, owner) in pairs { tracker.gain(group, owner, 2) }
+  for (group, owner) in pairs {
+    tracker.apply([:release(group, owner, 1), :gain("jobs", "backup", 1)])
+    expect tracker.apply([:release(group, owner, 1), :release(group, owner, 1)]) fails
+    tracker.release(group, owner, 1)
+  }
+
+  shares = tracker.shares_at_peak()
+  expect tracker.total == names.size and tracker.peak.when.step == names.size
+  expect shares.size == names.size and shares.all(share => share.amount == 2)
+}
+
+// Each visitor is left behind, since its record gives it a share. Only a sweep can forget it.
+test "visitors stay cheap beside many owners, though each sets a record" {
+  names = names_for(each(Naming.all), owners / 2)
+  (residents, visitors) = (names[..owners / 5], names[owners / 5..])
+  var tracker = Tracker()
+  for owner in residents { tracker.gain("web", owner, 1) }
+  for n, owner in visitors {
+    tracker.gain("web", owner, n + 1)
+    tracker.release("web", owner, n + 1)
+  }
+
+  expect tracker.peak.amount == names.size and tracker.shares_at_peak().size == residents.size + 1
 }
