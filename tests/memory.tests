@@ -1,0 +1,61 @@
+// Memory doesn't grow with the length of a run, however owners come and go.
+
+import bytes
+import whoheld { Tracker }
+import ./names { Naming, names_for }
+
+type Leaving = by_release | by_batch | by_batch_out_of_order
+
+const groups: List<Text> = ["web", "jobs", "a group with a long name"]
+
+// A tracker that kept every visitor would need at least 32 bytes for each.
+const visitors = 12_000
+const most_bytes = 64_000
+
+fn leave(edit tracker: Tracker, group: Str, owner: Str, how: Leaving) {
+  held = tracker.held(group, owner)
+  match how {
+    :by_release => tracker.release(group, owner, held)
+    :by_batch => tracker.apply([:release(group, owner, held)])
+    :by_batch_out_of_order =>
+      tracker.apply([:release(group, owner, held + 1), :gain(group, owner, 1)])
+  }
+}
+
+test "owners who have left are forgotten, in every group" {
+  names = names_for(each(Naming.all), visitors)
+  how = each(Leaving.all)
+  least = each(1, 1 << 40)
+
+  // If amounts rise, each visitor has a share when it leaves, and loses it to a later one.
+  rise = each(0, 1)
+  var tracker = Tracker()
+  for n, owner in names {
+    tracker.gain(groups[n % 3], owner, least + rise * n)
+    if n >= 12 { leave(edit tracker, groups[n % 3], names[n - 12], how) }
+    if n % 500 == 499 {
+      expect bytes.memory_size(tracker) is some(size) and size <= most_bytes
+    }
+  }
+
+  expect tracker.shares_at_peak().size == 13
+}
+
+test "a refused update leaves no new name behind, and nor does an owner who gets nothing" {
+  var tracker = Tracker()
+  for owner in ["cache", "uploads"] { tracker.gain("web", owner, 1) }
+  size = bytes.memory_size(tracker)
+  for name in names_for(each(Naming.all), 100) {
+    expect tracker.release(name, name, 1) fails
+    expect tracker.gain(name, name, Int.max_value()) fails
+    expect tracker.apply([
+      :gain(name, name, 1),
+      :gain("web", name, 1),
+      :release(name, "x", 1),
+    ]) fails
+    tracker.gain("web", name, 0)
+    tracker.apply([:release("web", name, 1), :gain("web", name, 1)])
+  }
+
+  expect size is not none and bytes.memory_size(tracker) == size
+}
