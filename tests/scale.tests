@@ -23,7 +23,7 @@ test "every one of many batches sets a record" {
 }
 
 test "updates stay cheap if the owners' names or the groups' are long, or collide" {
-  names = names_for(each(Naming.long, :colliding), owners / 2)
+  names = names_for(each(Naming.long, :colliding), owners)
   are_groups = each(false, true)
   pairs = names.map(name => if are_groups { (name[..], "only") } else { ("web", name[..]) })
   var tracker = Tracker()
@@ -41,8 +41,8 @@ test "updates stay cheap if the owners' names or the groups' are long, or collid
 
 // Each visitor is left behind, since its record gives it a share. Only a sweep can forget it.
 test "visitors stay cheap beside many owners, though each sets a record" {
-  names = names_for(each(Naming.all), owners / 2)
-  (residents, visitors) = (names[..owners / 5], names[owners / 5..])
+  names = names_for(each(Naming.all), 2 * owners)
+  (residents, visitors) = (names[..owners], names[owners..])
   var tracker = Tracker()
   for owner in residents { tracker.gain("web", owner, 1) }
   for n, owner in visitors {
