@@ -61,3 +61,16 @@ test "ordinary names all stay in the table, as it grows from the smallest size" 
 
   expect owners.others.is_empty() and owners.get("session-2999").held == 3000
 }
+
+// The proofs would allow the short path to give up every time, which would only be slow.
+test "nearly every ordinary owner can be changed by the short path" {
+  names = List.filled_by(3000, n => "session-{n}")
+  var owners = Crowd(), changed = 0
+  for owner in names { expect owners.change(owner, 1, steps(1, peak: 0)) }
+  for owner in names {
+    before = owners.change_quickly(Name(owner), 1, steps(2, peak: 1), may_forget: false)
+    changed += Int(before is not none)
+  }
+
+  expect changed > 2700
+}
