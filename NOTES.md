@@ -24,4 +24,5 @@
 - An amount of 0 and an empty batch are accepted, and count as a step. A refused update doesn't count.
 - In a list, equal amounts go by group and then by owner, comparing bytes.
 - If a batch leaves several owners short, the refusal names one: the first listed, in the first
-  listed group that has any. A shortfall is reported ahead of a total that's too large.
+  listed group that has any. Each is listed by its first change, even if that's a gain. A shortfall
+  is reported ahead of a total that's too large.

@@ -76,28 +76,42 @@ The whole program peaks at 34 MB. To time your own machine, build with
 for a number of owners that you give it.
 
 ## What's proved
-- A new tracker holds nothing, and all its peaks are 0.
-- The total is never above the peak.
-- A gain is refused exactly when the total would be too large for an Int, and then changes nothing.
-- The saving is the sum of the groups' peaks less the shared peak.
-- Three building blocks are right: a peak is replaced only by a higher total, a change to one owner's
-  holding keeps its shares at both earlier peaks, and a batch's changes are added up correctly for
-  each owner. Storing, finding and combining them is only tested.
-
-## What's only tested
-These were proved before the package was tuned. They're still stated as claims, which the tests
-check, but their proofs haven't been redone for the new tables.
+These are proved of the code that the public calls run, for any names and amounts. The claims are in
+whoheld.stet and proved.stet.
 - After any series of updates, the peak is the highest total that there has been, at the earliest
   step that reached it, and each owner's share is what it held at that step. The same goes for each
-  group's own peak (proved.stet).
-- A breakdown lists just the owners who held something then, and adds up exactly to its peak.
-- An update changes each owner's amount by its gains less its releases. A batch's peaks, and whether
-  it's accepted, depend only on its end result.
-- A release or a batch is refused exactly when it would leave an owner with less than nothing, or the
-  total too large for an Int. It then changes nothing.
-- `group_peaks` has the peak of each group that ever held anything, and the saving is never negative.
+  group's own peak. A record keeps the time that its update was given.
+- A breakdown lists just the owners who held something then, once each, and adds up exactly to its
+  peak.
+- An update changes each owner's amount by its gains less its releases, and changes nobody else's. A
+  batch's peaks, and whether it's accepted, depend only on its end result.
+- An update is refused exactly when it would leave an owner with less than nothing, or the total too
+  large for an Int. It then changes nothing.
+- A refusal's reason is true: the owner that it names is short by just that much, and
+  `:total_too_large` is only given if nobody is short.
+- `group_peaks` has the peak of each group that ever held anything, once each. The saving is their
+  sum less the shared peak, and is never negative.
+- A new tracker holds nothing, and all its peaks are 0.
+- No sum overflows and no index is out of range, apart from the checks that are named below.
 
-The order of the lists, the details in a refusal and the costs above are only tested too. The tests
-compare the package with a model that copies every moment, and with the plain version that it had
-before it was tuned (tests/plain.tests). That no sum overflows, no index is out of range and the count
-of steps stays within 2^56 is checked at run time.
+They rest on claims in core/, which are proved too. Those say that forgetting an idle owner,
+rebuilding a table and moving an owner to the map change no answer, and that a batch which can't be
+made in order is undone exactly.
+
+The proofs take the claims of Stet's own library as given, such as those of Map and the sorts. They're
+about calls that return, and say nothing of time or memory.
+
+## What's checked at run time
+- An update panics if the tracker has already accepted 2^56 of them.
+- Five additions keep a check for overflow, which no real run could reach. Two count a table's
+  owners and arrivals, and three add up a batch in 128 bits.
+
+## What's only tested
+- The order of the lists, which owner a refusal names if several are short, and a refusal's wording.
+- That updates stay cheap with 100,000 owners or groups, even if their names are long or all have
+  one hash, and every update sets a record (tests/scale.tests). That catches an update which visits
+  every owner, and not a small slowdown. The times above are measured by hand.
+- That memory doesn't grow as owners come and go (tests/memory.tests).
+
+The tests also compare the package with a model that copies every moment, and with the plain version
+that it had before it was tuned (tests/plain.tests).

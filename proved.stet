@@ -1,5 +1,5 @@
 // The rules about a whole history, in terms of a list that has a copy of every moment. This file is
-// only here for its claims, and the package's users can't import it.
+// only here for its proofs, and the package's users can't import it.
 
 import ./whoheld { Change, Tracker }
 

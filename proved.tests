@@ -1,4 +1,4 @@
-// The claims in proved.stet are checked on each of these calls.
+// The claims in proved.stet are proved. These show that `replay` makes the history that they mean.
 
 type Name = a | b
 type Small = Int where -3 <= it <= 3

@@ -90,7 +90,7 @@ pub simd fn Tracker.gain(edit self, group: Str, owner: Str, amount: Amount, time
   @step = now.step
   @total += amount
   @peak.observe(@total, now)
-  proof follows_if_its_groups_do(@groups, @peak, old self, now)
+  proof claims_hold_after_update(@groups, @peak, old self, now)
 }
 
 // Takes from what an owner holds.
@@ -115,7 +115,7 @@ pub simd fn Tracker.release(edit self, group: Str, owner: Str, amount: Amount) f
 
   @step += 1
   @total -= amount
-  proof follows_if_its_groups_do(@groups, @peak, old self, When { step: @step })
+  proof claims_hold_after_update(@groups, @peak, old self, When { step: @step })
 }
 
 // Makes several changes at one moment, or refuses them all. Only their end result is judged, so an
@@ -134,7 +134,7 @@ pub simd fn Tracker.apply(edit self, changes: [Change], time: Moment? = none) fa
   @step = now.step
   @total = total
   @peak.observe(@total, now)
-  proof follows_if_its_groups_do(@groups, @peak, old self, now)
+  proof claims_hold_after_update(@groups, @peak, old self, now)
 }
 
 inline fn Tracker.next_step(self) -> Step {

@@ -15,7 +15,7 @@ spec fn explains(refusal: Refusal, groups: Groups, changes: [Change]) -> Bool {
 
 // All that a Tracker claims of its groups still holds after an update, whether or not it's a
 // record.
-proof fn follows_if_its_groups_do(groups: Groups, peak: Peak, before: Tracker, now: When) {
+proof fn claims_hold_after_update(groups: Groups, peak: Peak, before: Tracker, now: When) {
   require now.step == before.step + 1 and groups.follows(before.groups, now, before.peak.when.step)
   require if groups.total() > before.peak.amount {
     peak.amount == groups.total() and peak.when == now
