@@ -258,7 +258,6 @@ pub fn Tracker.group_peaks(self) -> List<GroupPeak> {
   }
 
   var rows = @groups.by_name.map((group, members) => GroupPeak { group, peak: members.peak })
-  prove rows.all_distinct(row => row.group)
   rows.retain(row => row.peak.amount > 0)
   rows.sort_by(row => (-row.peak.amount, row.group[..]))
   proof each_row_is_listed_once(rows)

@@ -40,13 +40,6 @@ fn sorted_by_name(groups: Groups) -> List<(Str, read Group)> {
   var pairs = List<(Str, read Group)>()
   for name, members in groups.by_name {
     invariant pairs.all_distinct(((listed, _)) => listed)
-    invariant every (listed, found) in pairs {
-      not _rest.has(listed) and identical(groups.by_name.get(listed), found)
-    }
-
-    invariant every each, _ in groups.by_name {
-      _rest.has(each) or pairs.any(((listed, _)) => listed == each)
-    }
 
     pairs.push((name, members))
   }

@@ -5,7 +5,7 @@ import ./holding { Holding, Reading, Steps }
 import ./listing { Listing, Share }
 import ./name as naming { Name, names_spell_their_texts, packs_its_spelling }
 import ./proofs/maps { is_edit_at }
-import ./table { Place, Table, edit_is_undone, edit_moves_nobody }
+import ./table { Place, Table }
 
 // A few idle owners aren't worth a sweep.
 const sweep_slack = 16
@@ -51,7 +51,6 @@ pub inline fn Crowd.list(self, edit listing: Listing, group: Int, reading: Readi
   var walk = @table.walk()
   while @table.next(edit walk) is some((name, holding)) {
     decreases @table.rest_of(walk)
-    invariant @table.has_walk(walk) and listing.has_groups_of(old listing)
     invariant every share: Share {
       is_done = not @others.has(share.owner) and not @table.is_ahead(walk, Name(share.owner))
       listing.times(share)
@@ -64,7 +63,6 @@ pub inline fn Crowd.list(self, edit listing: Listing, group: Int, reading: Readi
   }
 
   for owner, holding in @others {
-    invariant listing.has_groups_of(old listing)
     invariant every share: Share {
       is_done = not _rest.has(share.owner)
       listing.times(share)
@@ -119,13 +117,8 @@ pub fn Crowd.undo(edit self, owner: Str, before: Holding, earlier: ProofOnly<Cro
   proved require @is_edit_of(earlier, owner) and before == earlier.holding_of(owner)
   claim identical(self, earlier)
 
-  proof if earlier.table.place_of(Name(owner)) is some(place) {
-    edit_moves_nobody(@table, earlier.table, place)
-  }
-
   if @find(owner) is some(place) {
     @table.put(place, before)
-    proof edit_is_undone(@table, earlier.table, place)
   } else {
     edit holding = @others.get(owner) else never
     holding = before
@@ -228,7 +221,6 @@ pub fn Crowd.holdings(self) -> List<Holding> {
   var walk = @table.walk()
   while @table.next(edit walk) is some((_, holding)) {
     decreases @table.rest_of(walk)
-    invariant @table.has_walk(walk)
 
     holdings.push(holding)
   }

@@ -16,10 +16,7 @@ pub type Group { pub readonly total: Amount, pub readonly peak: Peak, pub readon
 pub fn Group.new() -> Group {
   claim result.is_empty()
 
-  owners = Owners()
-  proof owning.nobody_sums_to_nothing(owners, :now)
-  proof owning.nobody_sums_to_nothing(owners, :group_peak(0))
-  Group { total: 0, peak: Peak {}, owners }
+  Group { total: 0, peak: Peak {}, owners: Owners() }
 }
 
 pub fn Group.held(self, owner: Str) -> Amount {
@@ -139,8 +136,8 @@ pub fn Group.change_all(edit self, nets: Nets, now: When, shared_peak: Step) {
   steps = @steps(now.step, shared_peak)
   var total = i128(@total)
   for owner, net in nets {
+    // Partway through, the owners may hold more in all than an Int can.
     invariant @owners.is_ready_for(steps) and total == @owners.sum(:now)
-    invariant total + _rest.entry_list().sum(entry => entry.value) == @total + nets.values().sum()
     invariant have_same_shares(@owners, old @owners, steps)
     invariant every name: Text {
       @owners.holding_of(name).held

@@ -125,7 +125,6 @@ pub inline fn Groups.change_in_place(
     identical(self, old self)
   }
 
-  proof group_is_within_total(self, group)
   edit members = @by_name.value_at(try @find(group))
   before = try members.change_in_place(owner, net, now, shared_peak)
   (before, members.total > members.peak.amount)
@@ -158,7 +157,6 @@ pub inline fn Groups.gain_partway(
   proved require @is_ready_for(now, shared_peak) and @total() + amount <= Int.max_value()
   claim @is_partway(old self, now, shared_peak) and @differs_by(old self, group, owner, amount)
 
-  proof group_is_within_total(self, group)
   position = @find_or_add(group)
   spec found = self
   @by_name.value_at(position).gain(owner, amount, now, shared_peak)

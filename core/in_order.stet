@@ -37,6 +37,8 @@ pub inline fn apply(
   // adding or moving an owner can't be undone.
   edit log = if changes.size > short_batch { on_heap[..] } else { on_stack[..] }
   var running = total, has_more_to_do = false
+
+  // For the proof: the groups before each change so far, and the gains that are waiting.
   spec var trail: [Groups] = [groups]
   spec var waiting: [Change] = []
   for at, change in changes {
@@ -148,7 +150,6 @@ fn look_for_peaks(edit groups: Groups, changes: [Change], now: When, shared_peak
   claim every group: Text { groups.group(group).ends((old groups).group(group), now) }
 
   for at, change in changes {
-    invariant groups.has_sums_of(old groups)
     invariant every group: Text {
       (members, was) = (groups.group(group), (old groups).group(group))
       if gains_in(changes[..at], group) { members.ends(was, now) } else { identical(members, was) }

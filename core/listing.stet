@@ -55,11 +55,7 @@ pub fn Listing.largest_first(take self) -> List<Share> {
   are_all_packed = spellings.is_empty()
   ties = ties_in(rows)
   if are_all_packed {
-    for (start, end) in ties {
-      invariant rows.size == listed.size and is_permutation(rows, listed)
-
-      rows[start..end].sort_by(row => row.owner.sort_key())
-    }
+    for (start, end) in ties { rows[start..end].sort_by(row => row.owner.sort_key()) }
   }
 
   proof order_is_ignored(rows, listed, groups, spellings)
@@ -80,7 +76,6 @@ inline fn spell_out(rows: [Row], groups: [Str], take spellings: Spellings) -> Li
   proved require can_spell(rows, groups, spellings)
   claim result == shares_of(rows, groups, spellings)
 
-  proof stand_ins_are_used_once(rows, groups, spellings)
   spec whole = spellings
   var shares = List<Share>()
   shares.reserve(rows.size)

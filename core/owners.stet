@@ -16,7 +16,6 @@ pub fn Owners.new() -> Owners {
   claim result.is_valid() and result.is_older_than(1)
   claim every owner: Text { result.holding_of(owner) == Holding {} }
 
-  proof names_spell_their_texts()
   :one(Name(""), Holding {})
 }
 

@@ -134,7 +134,6 @@ pub fn Table.find(self, name: Name) -> Place? {
   var bucket = home_of(hash, @tags.size)
   spec home = bucket
   for _probe in 0..max_probes {
-    invariant 0 <= bucket < max(@tags.size, 1)
     invariant if @place_of(name) is some(place) {
       _probe == distance(home, bucket, @tags.size)
         and _probe <= distance(home, place.bucket, @tags.size)
@@ -353,8 +352,6 @@ pub fn Table.sweep(edit self, steps: Steps) {
     invariant @only_forgets(old self, steps)
 
     for lane in 0..@lanes_in_use() {
-      invariant @only_forgets(old self, steps)
-
       place = Place { bucket, lane }
       @remove_if(place, (@tags[bucket][lane] != free) & @get(place).is_idle(steps))
     }

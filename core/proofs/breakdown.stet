@@ -9,7 +9,6 @@ proof fn one_group_adds_up(shares: [Share], name: Str, members: Group, reading: 
   names = shares.map(share => share.owner)
   prove every share in shares { share.group == name and has_share(members, share, reading) }
   no_share_is_repeated(shares)
-  prove names.all_distinct(owner => owner)
   prove every owner: Text { names.has(owner) or members.amount(owner, reading) == 0 } by {
     amount = members.owners.holding_of(owner).amount(reading)
     if name.size <= Size.max_items() and is_utf8(name) {
@@ -32,7 +31,6 @@ proof fn all_add_up(shares: [Share], groups: Groups, shared_peak: Step) {
   require lists_all(shares, groups, :shared_peak(shared_peak))
   claim shares.sum(share => share.amount) == groups.total_at_shared_peak(shared_peak)
 
-  prove every share in shares { groups.by_name.has(share.group) }
   prove every name, members in groups.by_name {
     amount_in(shares, name) == members.total_at_shared_peak(shared_peak)
   } by {

@@ -20,7 +20,6 @@ pub proof fn owners_end_within_total(members: Group, nets: Nets) {
 
   entries = nets.entry_list()
   owning.some_are_within_sum(members.owners, nets.keys(), :now)
-  prove entries.sum(entry => members.owners.amount_of(entry.key, :now)) <= members.total
   ends = entries.sum(entry => members.owners.amount_of(entry.key, :now) + entry.value)
   prove 0 <= ends <= total
 }

@@ -4,9 +4,7 @@ part of groups
 
 pub proof fn empty_has_no_shares(members: Group) {
   require members.is_empty()
-  claim every step: Step { members.total_at_shared_peak(step) == 0 } by {
-    owning.nobody_sums_to_nothing(members.owners, :shared_peak(step))
-  }
+  claim every step: Step { members.total_at_shared_peak(step) == 0 }
 }
 
 pub proof fn group_is_within_total(groups: Groups, name: Str) {

@@ -21,13 +21,4 @@ proof fn order_is_ignored(rows: [Row], listed: [Row], groups: [Str], spellings: 
   require is_permutation(rows, listed) and can_spell(listed, groups, spellings)
   claim can_spell(rows, groups, spellings)
   claim is_permutation(shares_of(rows, groups, spellings), shares_of(listed, groups, spellings))
-
-  permutation_map(rows, listed, row => share_of(row, groups, spellings))
-}
-
-proof fn stand_ins_are_used_once(rows: [Row], groups: [Str], spellings: Spellings) {
-  require can_spell(rows, groups, spellings)
-  claim every j in 0..rows.size {
-    every i in 0..j { rows[i].owner != rows[j].owner or rows[i].owner.is_valid() }
-  }
 }

@@ -25,17 +25,11 @@ pub proof fn names_spell_their_texts() {
 pub proof fn packs_its_spelling(name: Name) {
   require name.is_valid()
   claim fits(name.spelling()) and Name(name.spelling()) == name
-
-  same_bytes(name, Name(name.spelling()))
 }
 
 proof fn stand_ins_are_not_packed() {
   claim every name: Name { not (name.is_valid() and name.low == 0 and name.high != 0) } by {
-    if name.is_valid() and name.low == 0 {
-      has_no_padding(name.spelling().bytes)
-      prove name.byte(0) == 0 and name.spelling().size == 0
-      same_bytes(name, Name { low: 0, high: 0 })
-    }
+    if name.is_valid() and name.low == 0 { has_no_padding(name.spelling().bytes) }
   }
 }
 
@@ -44,7 +38,6 @@ proof fn spells_what_it_packs(name: Name, text: Str) {
   claim name.spelling() == text
 
   has_no_padding(text.bytes)
-  unfold name.spelling()
 }
 
 proof fn has_no_padding(bytes: [u8]) {
@@ -52,13 +45,5 @@ proof fn has_no_padding(bytes: [u8]) {
   decreases bytes.size
   claim every byte in bytes { byte != 255 }
 
-  if bytes.size > 0 {
-    utf8_rest(bytes)
-    has_no_padding(bytes[utf8_width(bytes[0])..])
-  }
-}
-
-proof fn same_bytes(a: Name, b: Name) {
-  require every k in 0..max_size { a.byte(k) == b.byte(k) }
-  claim a == b
+  if bytes.size > 0 { has_no_padding(bytes[utf8_width(bytes[0])..]) }
 }

@@ -59,7 +59,6 @@ pub proof fn some_are_within_sum(owners: Owners, names: [Text], reading: Reading
   claim owners.sum_of(names, reading) <= owners.sum(reading)
   claim if owners.are_among(names, reading) { owners.sum_of(names, reading) == owners.sum(reading) }
 
-  unfold owners.sum(reading)
   sum_is_within(owners, names, owners.names(), reading)
   if owners.are_among(names, reading) { sum_is_within(owners, owners.names(), names, reading) }
 }
@@ -73,7 +72,6 @@ proof fn sum_is_within(owners: Owners, part: [Text], whole: [Text], reading: Rea
   if part.last() is some(last) {
     others = part[..part.size - 1]
     if whole.find(last) is some(at) {
-      sum_without(whole, at, name => owners.amount_of(name, reading))
       sum_is_within(owners, others, whole.without(at), reading)
     } else {
       sum_is_within(owners, others, whole, reading)
@@ -84,8 +82,6 @@ proof fn sum_is_within(owners: Owners, part: [Text], whole: [Text], reading: Rea
 pub proof fn one_is_within_sum(owners: Owners, owner: Str, reading: Reading) {
   require owners.is_valid()
   claim owners.holding_of(owner).amount(reading) <= owners.sum(reading)
-
-  some_are_within_sum(owners, [owner], reading)
 }
 
 // If only one name reads differently, the sums differ by as much as it does.
@@ -132,11 +128,4 @@ pub proof fn sums_at_latest_step(owners: Owners, step: Step) {
 
   sums_differ(owners, :shared_peak(step), owners, :now, "")
   sums_differ(owners, :group_peak(step), owners, :now, "")
-}
-
-pub proof fn nobody_sums_to_nothing(owners: Owners, reading: Reading) {
-  require owners.is_valid() and every owner: Text { owners.holding_of(owner) == Holding {} }
-  claim owners.sum(reading) == 0
-
-  some_are_within_sum(owners, [], reading)
 }

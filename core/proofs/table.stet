@@ -120,8 +120,6 @@ proof fn one_more_is_used(fewer: [[u8; 16]], more: [[u8; 16]], place: Place) {
   claim count_used(more) == count_used(fewer) + 1
 
   (was, now) = (fewer[place.bucket], more[place.bucket])
-  prove now[..lanes] == was[..lanes].with_item_at(place.lane, now[place.lane])
-  prove used_in(now) == used_in(was) + 1
   prove more == fewer.with_item_at(place.bucket, now)
 }
 
@@ -180,17 +178,4 @@ proof fn after_insertion(
   claim count_used(tags) == count_used(tags_before) + 1
 
   one_more_is_used(tags_before, tags, place)
-}
-
-pub proof fn edit_is_undone(table: Table, earlier: Table, place: Place) {
-  require table.is_edit_of(earlier, place) and table.has_place(place)
-  require table.get(place) == earlier.get(place)
-  claim identical(table, earlier)
-}
-
-pub proof fn edit_moves_nobody(table: Table, earlier: Table, place: Place) {
-  require table.is_edit_of(earlier, place)
-  claim every name: Name { table.place_of(name) == earlier.place_of(name) }
-
-  after_edit(earlier.tags, earlier.slots, table.slots)
 }
