@@ -109,7 +109,7 @@ about calls that return, and say nothing of time or memory.
 ## What's only tested
 - The order of the lists, which owner a refusal names if several are short, and a refusal's wording.
 - That updates stay cheap with 100,000 owners or groups, even if their names are long or all have
-  one hash, and every update sets a record (tests/scale.tests). That catches an update which visits
+  one hash, and every gain sets a record (tests/scale.tests). That catches an update which visits
   every owner, and not a small slowdown. The times above are measured by hand.
 - That memory doesn't grow as owners come and go (tests/memory.tests).
 
