@@ -1,0 +1,40 @@
+# For scripts that use the package as its users do, from a new program outside the project. Proving
+# the project isn't enough: a program proves the claims that it rests on again, by stricter rules.
+
+package=$PWD
+work=$(mktemp -d)
+trap 'rm -rf "$work"' EXIT
+
+# Runs a command, which has to succeed and report nothing as unproved.
+passes() {
+  if ! "$@" > "$work/log" 2>&1 || grep -q 'not proved' "$work/log"; then
+    echo "failed: $*"
+    cat "$work/log"
+    exit 1
+  fi
+}
+
+# Makes an empty program, goes to its folder, and adds the package as README.md says.
+new_program() {
+  cd "$work"
+  passes stet new program tool
+  cd program
+  rm -r src/* test/*
+  passes stet add "$package" local/whoheld
+}
+
+# Proves and releases the program in a file, and runs it, with its output in $work/printed. The
+# programs in this project write `import whoheld`, so that they're checked along with it.
+ships() {
+  echo "${1##*/}"
+  rm -rf out proofs  # A new program has no saved proofs.
+  sed 's|^import whoheld|import local/whoheld|' "$1" > src/main.stet
+  passes stet prove
+  passes stet release
+  out/main > "$work/printed"
+}
+
+# The last program has to have printed just what's on standard input.
+printed() {
+  diff - "$work/printed"
+}
