@@ -24,12 +24,14 @@ new_program() {
 }
 
 # Proves and releases the program in a file, and runs it, with its output in $work/printed. The
-# programs in this project write `import whoheld`, so that they're checked along with it.
+# programs in this project write `import whoheld`, so that they're checked along with it. Any
+# arguments after the file are for `stet prove`.
 ships() {
   echo "${1##*/}"
   rm -rf out proofs  # A new program has no saved proofs.
   sed 's|^import whoheld|import local/whoheld|' "$1" > src/main.stet
-  passes stet prove
+  shift
+  passes stet prove "$@"
   passes stet release
   out/main > "$work/printed"
 }
