@@ -144,7 +144,9 @@ pub fn Owners.undo(edit self, owner: Str, before: Holding, earlier: ProofOnly<Ow
 
   match edit self {
     :one(_, holding) => holding = before
-    :several(crowd) => crowd.undo(owner, before, proof_only(earlier.crowd()))
+    // The `else` never applies. It shows an importer's proof that some Crowd exists.
+    :several(crowd) =>
+      crowd.undo(owner, before, proof_only(if earlier is :several(was) { was } else { crowd }))
   }
 }
 
