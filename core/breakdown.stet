@@ -6,6 +6,7 @@ import ./group { Group }
 import ./groups { Groups }
 import ./holding { Reading }
 import ./listing { Listing, Share }
+import ./name { is_real }
 import ./owners as owning
 import ./peak { Step }
 

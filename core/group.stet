@@ -4,7 +4,7 @@ part proofs/group
 
 import ./batch { Nets }
 import ./holding { Holding, Reading, Steps }
-import ./name { Name, names_spell_their_texts }
+import ./name { Name, is_real, names_spell_their_texts }
 import ./owners as owning { Owners }
 import ./peak { Amount, Peak, Step, When }
 

@@ -6,7 +6,7 @@
 
 part proofs/listing
 
-import ./name { Name, Spellings }
+import ./name { Name, Spellings, is_real }
 import ./peak { Amount }
 
 // What one owner held at a peak.

@@ -6,7 +6,7 @@ part proofs/owners
 import ./crowd { Crowd }
 import ./holding { Holding, Reading, Steps }
 import ./listing { Listing, Share }
-import ./name as naming { Name, names_spell_their_texts, packs_its_spelling }
+import ./name as naming { Name, is_real, names_spell_their_texts, packs_its_spelling }
 import ./peak { Step }
 
 pub type Owners = one(Name, Holding) | several(Crowd)

@@ -3,7 +3,7 @@
 part of breakdown
 
 proof fn one_group_adds_up(shares: [Share], name: Str, members: Group, reading: Reading) {
-  require lists_group(shares, name, members, reading)
+  require is_real(name) and lists_group(shares, name, members, reading)
   claim shares.sum(share => share.amount) == members.owners.sum(reading)
 
   names = shares.map(share => share.owner)
@@ -11,9 +11,7 @@ proof fn one_group_adds_up(shares: [Share], name: Str, members: Group, reading: 
   no_share_is_repeated(shares)
   prove every owner: Text { names.has(owner) or members.amount(owner, reading) == 0 } by {
     amount = members.owners.holding_of(owner).amount(reading)
-    if name.size <= Size.max_items() and is_utf8(name) {
-      prove amount == 0 or shares.has(Share { group: name, owner, amount })
-    }
+    prove amount == 0 or shares.has(Share { group: name, owner, amount })
   }
 
   owning.some_are_within_sum(members.owners, names, reading)

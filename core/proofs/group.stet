@@ -3,6 +3,7 @@
 part of group
 
 proof fn prepare_to_change(members: Group, owner: Str) {
+  require is_real(owner)
   claim members.amount(owner, :now) <= members.total
   claim not Name(owner).is_valid() or Name(owner).spelling() == owner
 

@@ -2,12 +2,20 @@
 
 part of listing
 
+spec fn are_real(groups: [Str]) -> Bool {
+  every group in groups { is_real(group) }
+}
+
 spec fn share_of(row: Row, groups: [Str], spellings: Spellings) -> Share {
+  require are_real(groups)
+
   group = groups.get(row.group) else ""
   Share { group, owner: spellings.text_of(row.owner), amount: row.amount }
 }
 
 spec fn shares_of(rows: [Row], groups: [Str], spellings: Spellings) -> [Share] {
+  require are_real(groups)
+
   rows.map(row => share_of(row, groups, spellings))
 }
 
@@ -18,7 +26,7 @@ spec fn can_spell(rows: [Row], groups: [Str], spellings: Spellings) -> Bool {
 }
 
 proof fn order_is_ignored(rows: [Row], listed: [Row], groups: [Str], spellings: Spellings) {
-  require is_permutation(rows, listed) and can_spell(listed, groups, spellings)
+  require are_real(groups) and is_permutation(rows, listed) and can_spell(listed, groups, spellings)
   claim can_spell(rows, groups, spellings)
   claim is_permutation(shares_of(rows, groups, spellings), shares_of(listed, groups, spellings))
 }

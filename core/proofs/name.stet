@@ -2,7 +2,13 @@
 
 part of name
 
+// Whether code could hold this text. A proof's texts can be any bytes, and of any size, so a lemma
+// that hands one to code should require this. Without that, it may be proved in this project and
+// still fail in a program that imports the package.
+pub spec fn is_real(text: Str) -> Bool { text.size <= Size.max_items() and is_utf8(text) }
+
 proof fn spells_its_text(text: Str) {
+  require is_real(text)
   claim Name(text).is_valid() == fits(text)
   claim if fits(text) { Name(text).spelling() == text }
 

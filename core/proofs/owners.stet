@@ -34,12 +34,7 @@ pub spec fn Owners.sum_of(self, names: [Text], reading: Reading) -> Int {
 }
 
 pub spec fn Owners.amount_of(self, owner: Str, reading: Reading) -> Int {
-  // A proof's texts can be any bytes, and of any size.
-  if owner.size <= Size.max_items() and is_utf8(owner) {
-    @holding_of(owner).amount(reading)
-  } else {
-    0
-  }
+  if is_real(owner) { @holding_of(owner).amount(reading) } else { 0 }
 }
 
 pub spec fn Owners.sum(self, reading: Reading) -> Int {
@@ -80,13 +75,13 @@ proof fn sum_is_within(owners: Owners, part: [Text], whole: [Text], reading: Rea
 }
 
 pub proof fn one_is_within_sum(owners: Owners, owner: Str, reading: Reading) {
-  require owners.is_valid()
+  require is_real(owner) and owners.is_valid()
   claim owners.holding_of(owner).amount(reading) <= owners.sum(reading)
 }
 
 // If only one name reads differently, the sums differ by as much as it does.
 pub proof fn sums_differ(a: Owners, in_a: Reading, b: Owners, in_b: Reading, owner: Str) {
-  require a.is_valid() and b.is_valid()
+  require is_real(owner) and a.is_valid() and b.is_valid()
   require every name: Text {
     name == owner or a.holding_of(name).amount(in_a) == b.holding_of(name).amount(in_b)
   }
@@ -104,7 +99,7 @@ pub proof fn sums_differ(a: Owners, in_a: Reading, b: Owners, in_b: Reading, own
 }
 
 pub proof fn sums_follow(after: Owners, before: Owners, owner: Str, net: Int, steps: Steps) {
-  require before.is_valid() and after.follows(before, owner, net, steps)
+  require is_real(owner) and before.is_valid() and after.follows(before, owner, net, steps)
   claim after.sum(:now) == before.sum(:now) + net
   claim after.sum(:shared_peak(steps.shared_peak)) == before.sum(:shared_peak(steps.shared_peak))
   claim after.sum(:group_peak(steps.group_peak)) == before.sum(:group_peak(steps.group_peak))

@@ -82,10 +82,11 @@ spec fn is_reached(tags: [[u8; 16]], hash: u64, place: Place) -> Bool {
     and is_marked_up_to(tags, hash, place.bucket)
 }
 
-// No name is in two slots, and a search gets to each.
+// No name is in two slots, and a search gets to each. A proof's lists can be of any size, and the
+// limit lets `home_of`, which is code, be given this one's.
 spec fn is_searchable(tags: [[u8; 16]], slots: [Slot]) -> Bool {
   opaque
-  every place: Place {
+  tags.size <= Size.max_items() and every place: Place {
     if is_used(tags, place) {
       name = name_in(slots, place)
       index_of(place) < slots.size
