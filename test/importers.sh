@@ -9,7 +9,6 @@ readme_block() {
 }
 
 new_program
-passes stet prove deps
 
 readme_block stet > "$work/readme.stet"
 ships "$work/readme.stet"

@@ -27,5 +27,5 @@ fn main() {
   _ = tracker.$call
 }
 END
-  ships "$program"
+  ships "$program" --fresh
 done
