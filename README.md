@@ -3,7 +3,9 @@ A Stet package that tracks a total which many owners share, such as memory, conn
 space, and remembers who held it at its highest moment. It copies nothing at a new record: an
 owner's old amount is saved only when it first changes afterward.
 
-Add it to your project with `stet add PATH/TO/THIS/FOLDER local/whoheld`.
+Add it to your project with `stet add PATH/TO/THIS/FOLDER local/whoheld`. That takes about a
+minute the first time, since it proves that the package only panics on purpose. Your program can then
+be proved and released as usual, and its own claims can rest on the package's.
 
 ```stet
 import local/whoheld { Tracker }
@@ -112,6 +114,11 @@ about calls that return, and say nothing of time or memory.
   one hash, and every gain sets a record (tests/scale.tests). That catches an update which visits
   every owner, and not a small slowdown. The times above are measured by hand.
 - That memory doesn't grow as owners come and go (tests/memory.tests).
+- That a program which imports the package can be proved and released. Such a program proves the
+  package's claims again, by stricter rules, so `stet prove` here doesn't show that.
+  `stet test --scripts` ships the example above and the programs in importers/, one of which rests on
+  the claims of every update and report. After changing a claim or a proof, also run
+  slow/each_call.sh, which ships each call alone, and slow/no_cache.sh, from this folder.
 
 The tests also compare the package with a model that copies every moment, and with the plain version
 that it had before it was tuned (tests/plain.tests).
