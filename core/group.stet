@@ -119,6 +119,7 @@ pub inline fn Group.end_update(edit self, now: When) {
   proved require @owners.is_older_than(now.step + 1)
   claim @ends(old self, now)
 
+  // A new peak's shares are what's held now, so they add up to it.
   proof owning.sums_at_latest_step(@owners, now.step)
   @peak.observe(@total, now)
 }

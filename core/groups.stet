@@ -158,9 +158,7 @@ pub inline fn Groups.gain_partway(
   claim @is_partway(old self, now, shared_peak) and @differs_by(old self, group, owner, amount)
 
   position = @find_or_add(group)
-  spec found = self
   @by_name.value_at(position).gain(owner, amount, now, shared_peak)
-  prove @only_changes(found, group, shared_peak)
 }
 
 // Looks for a new peak in one group, once all of a batch's changes have been made.

@@ -92,7 +92,6 @@ pub proof fn sums_differ(a: Owners, in_a: Reading, b: Owners, in_b: Reading, own
   names = without_repeats(a.names() + b.names() + [owner])
   some_are_within_sum(a, names, in_a)
   some_are_within_sum(b, names, in_b)
-  prove names.has(owner)
   if names.find(owner) is some(at) {
     sum_differs_at(names, at, name => a.amount_of(name, in_a), name => b.amount_of(name, in_b))
   }
