@@ -59,3 +59,21 @@ test "a refused update leaves no new name behind, and nor does an owner who gets
 
   expect size is not none and bytes.memory_size(tracker) == size
 }
+
+test "an update that gives a new group nothing doesn't keep it" {
+  var tracker = Tracker()
+  size = bytes.memory_size(tracker)
+  way = each(0..5)
+  for group in names_for(each(Naming.all), 100) {
+    match way {
+      0 => tracker.gain(group, "cache", 0)
+      1 => tracker.release(group, "cache", tracker.held(group, "cache"))
+      2 => tracker.apply([:gain(group, "cache", 0)])
+      3 => tracker.apply([:release(group, "cache", 0)])
+      else => tracker.apply([:gain(group, "cache", 5), :release(group, "cache", 5)])
+    }
+  }
+
+  expect tracker.step == 100 and tracker.group_peaks() == []
+  expect size is not none and bytes.memory_size(tracker) == size
+}
