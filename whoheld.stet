@@ -41,6 +41,11 @@ pub type Tracker {
     members.total_at_shared_peak(@peak.when.step) <= members.peak.amount
   }
 
+  // A group is kept for good, so it's only kept if it has a peak to report.
+  claim every group: Text {
+    @groups.by_name.has(group) == (@groups.group(group).peak.amount > 0)
+  }
+
 // Why an update was refused. A refused update changes nothing.
 pub type Refusal = not_held(Shortfall) | total_too_large
 
