@@ -160,6 +160,7 @@ fn apply_nets(
     result == groups.total()
       and groups.differs_by_batch(old groups, changes)
       and groups.follows(old groups, now, shared_peak)
+      and groups.only_adds_holders(old groups)
   }
 
   claim if fails refusal {
@@ -263,7 +264,6 @@ pub fn Tracker.group_peaks(self) -> List<GroupPeak> {
   }
 
   var rows = @groups.by_name.map((group, members) => GroupPeak { group, peak: members.peak })
-  rows.retain(row => row.peak.amount > 0)
   rows.sort_by(row => (-row.peak.amount, row.group[..]))
   proof each_row_is_listed_once(rows)
   rows

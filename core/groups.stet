@@ -1,4 +1,5 @@
-// A tracker's groups. None is ever removed, so each keeps its position.
+// A tracker's groups. One is only added when it gains something, and none is ever removed, so each
+// keeps its position.
 
 part proofs/groups
 
@@ -36,14 +37,14 @@ fn Groups.search(self, name: Str) -> Int? {
 }
 
 inline fn Groups.find_or_add(edit self, name: Str) -> Int {
-  claim @by_name.position(name) == result and @reads_as(old self)
+  claim @by_name.position(name) == result and @reads_as(old self) and @only_adds(old self, name)
 
   @find(name) else @add(name)
 }
 
 fn Groups.add(edit self, name: Str) -> Int {
   proved require not @by_name.has(name)
-  claim @by_name.position(name) == result and @reads_as(old self)
+  claim @by_name.position(name) == result and @reads_as(old self) and @only_adds(old self, name)
 
   proof empty_has_no_shares(Group())
   @shortcuts.push(name)
@@ -67,6 +68,12 @@ pub inline fn Groups.gain(
 ) {
   proved require @is_settled(now.step, shared_peak) and @total() + amount <= Int.max_value()
   claim @follows(old self, now, shared_peak) and @differs_by(old self, group, owner, amount)
+  claim @only_adds_holders(old self)
+
+  if amount == 0 {
+    proof settled_groups_follow(self, now, shared_peak)
+    return
+  }
 
   proof group_is_within_total(self, group)
   position = @find_or_add(group)
@@ -92,6 +99,7 @@ pub inline fn Groups.release(
   claim if result {
     @follows(old self, When { step: now }, shared_peak)
       and @differs_by(old self, group, owner, -amount)
+      and @has_groups_of(old self)
   } else {
     identical(self, old self)
   }
@@ -119,6 +127,7 @@ pub inline fn Groups.change_in_place(
   claim if result is some((before, is_above_peak)) {
     @is_partway(old self, now, shared_peak)
       and @differs_by(old self, group, owner, net)
+      and @has_groups_of(old self)
       and @can_undo(group, owner, net, before, old self)
       and is_above_peak == (@group(group).total > @group(group).peak.amount)
   } else {
@@ -156,7 +165,9 @@ pub inline fn Groups.gain_partway(
 ) {
   proved require @is_ready_for(now, shared_peak) and @total() + amount <= Int.max_value()
   claim @is_partway(old self, now, shared_peak) and @differs_by(old self, group, owner, amount)
+  claim @only_adds_holders(old self)
 
+  if amount == 0 { return }
   position = @find_or_add(group)
   @by_name.value_at(position).gain(owner, amount, now, shared_peak)
 }
@@ -165,6 +176,7 @@ pub inline fn Groups.gain_partway(
 pub inline fn Groups.end_update(edit self, group: Str, now: When) {
   proved require @group(group).owners.is_older_than(now.step + 1)
   claim @group(group).ends((old self).group(group), now) and @has_sums_of(old self)
+  claim @has_groups_of(old self)
   claim every other: Text {
     other == group or identical(@group(other), (old self).group(other))
   }
@@ -181,6 +193,8 @@ pub fn Groups.change_all(edit self, plan: Map<Text, Nets>, now: When, shared_pea
   claim every group: Text, owner: Text {
     @held(group, owner) == (old self).held(group, owner) + net_in(plan, group, owner)
   }
+
+  claim @only_adds_holders(old self)
 
   proof groups_end_within_total(self, plan)
   proof settled_groups_follow(self, now, shared_peak)
@@ -199,6 +213,7 @@ pub fn Groups.change_all(edit self, plan: Map<Text, Nets>, now: When, shared_pea
     invariant @total() + _rest.entry_list().sum(entry => entry.value.values().sum())
       == (old self).total() + sum_of_nets(plan)
     invariant @total_at_shared_peak(shared_peak) == (old self).total_at_shared_peak(shared_peak)
+    invariant @only_adds_holders(old self)
 
     @change_group(group, nets, now, shared_peak)
   }
@@ -207,12 +222,16 @@ pub fn Groups.change_all(edit self, plan: Map<Text, Nets>, now: When, shared_pea
 inline fn Groups.change_group(edit self, group: Str, nets: Nets, now: When, shared_peak: Step) {
   spec was = (old self).group(group)
   proved require was.is_ready_for(now.step, shared_peak) and was.can_accept(nets)
+  proved require was.is_within_peak()
   claim @only_changes(old self, group, shared_peak) and @group(group).follows(was, now, shared_peak)
   claim @group(group).total == was.total + nets.values().sum()
   claim every owner: Text {
     @held(group, owner) == was.amount(owner, :now) + (nets.get(owner) else 0)
   }
 
+  claim @only_adds_holders(old self)
+
+  if nets.all((_, net) => net == 0) { return }
   position = @find_or_add(group)
   spec found = self
   @by_name.value_at(position).change_all(nets, now, shared_peak)
@@ -238,6 +257,23 @@ pub spec fn Groups.has_sums_of(self, before: Groups) -> Bool {
 
 spec fn Groups.reads_as(self, before: Groups) -> Bool {
   @has_sums_of(before) and every name: Text { identical(@group(name), before.group(name)) }
+}
+
+pub spec fn Groups.has_groups_of(self, before: Groups) -> Bool {
+  every name: Text { @by_name.has(name) == before.by_name.has(name) }
+}
+
+spec fn Groups.only_adds(self, before: Groups, group: Str) -> Bool {
+  every name: Text {
+    name == group or @by_name.has(name) == before.by_name.has(name)
+  }
+}
+
+// Each group that's new holds something.
+pub spec fn Groups.only_adds_holders(self, before: Groups) -> Bool {
+  every name: Text {
+    not @by_name.has(name) or before.by_name.has(name) or @group(name).total > 0
+  }
 }
 
 // No other group has changed, and nor has this one's share in the shared peak.

@@ -26,6 +26,7 @@ pub inline fn apply(
     new_total == groups.total()
       and groups.differs_by_batch(old groups, changes)
       and groups.follows(old groups, now, shared_peak)
+      and groups.only_adds_holders(old groups)
   } else {
     identical(groups, old groups)
   }
@@ -47,6 +48,7 @@ pub inline fn apply(
     invariant identical(trail[0], old groups) and identical(trail[at], groups)
     invariant are_waiting(waiting, changes[..at], log)
     invariant groups.is_partway(old groups, now.step, shared_peak)
+    invariant groups.has_groups_of(old groups)
     invariant running == total + net_of_all(changes[..at])
     invariant running == groups.total() + net_of_all(waiting)
     invariant every group: Text, owner: Text {
@@ -121,7 +123,7 @@ fn gain_the_rest(
   proved require are_waiting(waiting, changes, log) and groups.is_ready_for(now, shared_peak)
   proved require groups.total() + net_of_all(waiting) <= Int.max_value()
   claim groups.is_partway(old groups, now, shared_peak)
-  claim groups.differs_by_batch(old groups, waiting)
+  claim groups.differs_by_batch(old groups, waiting) and groups.only_adds_holders(old groups)
   claim every group: Text {
     groups.group(group).total == (old groups).group(group).total or gains_in(changes, group)
   }
@@ -129,6 +131,7 @@ fn gain_the_rest(
   for at, change in changes {
     invariant groups.is_partway(old groups, now, shared_peak)
     invariant groups.differs_by_batch(old groups, waiting[..at])
+    invariant groups.only_adds_holders(old groups)
     invariant every group: Text {
       groups.group(group).total == (old groups).group(group).total or gains_in(changes, group)
     }
@@ -146,10 +149,11 @@ fn look_for_peaks(edit groups: Groups, changes: [Change], now: When, shared_peak
     groups.group(group).is_within_peak() or gains_in(changes, group)
   }
 
-  claim groups.has_sums_of(old groups)
+  claim groups.has_sums_of(old groups) and groups.has_groups_of(old groups)
   claim every group: Text { groups.group(group).ends((old groups).group(group), now) }
 
   for at, change in changes {
+    invariant groups.has_groups_of(old groups)
     invariant every group: Text {
       (members, was) = (groups.group(group), (old groups).group(group))
       if gains_in(changes[..at], group) { members.ends(was, now) } else { identical(members, was) }

@@ -17,6 +17,7 @@ spec fn explains(refusal: Refusal, groups: Groups, changes: [Change]) -> Bool {
 // record.
 proof fn claims_hold_after_update(groups: Groups, peak: Peak, before: Tracker, now: When) {
   require now.step == before.step + 1 and groups.follows(before.groups, now, before.peak.when.step)
+  require groups.only_adds_holders(before.groups)
   require if groups.total() > before.peak.amount {
     peak.amount == groups.total() and peak.when == now
   } else {
@@ -27,6 +28,10 @@ proof fn claims_hold_after_update(groups: Groups, peak: Peak, before: Tracker, n
   claim groups.is_settled(now.step + 1, peak.when.step)
   claim every group: Text {
     groups.group(group).total_at_shared_peak(peak.when.step) <= groups.group(group).peak.amount
+  }
+
+  claim every group: Text {
+    groups.by_name.has(group) == (groups.group(group).peak.amount > 0)
   }
 
   prove every group: Text {
