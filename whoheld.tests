@@ -51,6 +51,7 @@ test "the total can reach the largest Int, and no more" {
   tracker.gain("web", "cache", Int.max_value())
   before = copy tracker
   expect tracker.gain("jobs", "backup", 1) fails :total_too_large
+  expect "{Refusal.total_too_large}" == "the total would be more than 9223372036854775807"
   expect tracker == before
 }
 
