@@ -1,7 +1,14 @@
 # Notes
 
 ## Open questions about the spec
-None.
+1. Does rule 8 cover a program that says `must not panic`? Today it can't make updates, since one
+   panics after 2^56 steps. A new refusal for that would break each caller's `match`.
+2. Does rule 8 cover a program that, under `must only panic explicitly`, needs the package's claims
+   to rule out a run-time check of its own? Today it has to be reworded as README.md says. Stet
+   doesn't let an importer's checks use claims that rest on a `proved require`, as the updates' do.
+3. Should a group give memory back once a crowd has left it? Today it may keep that room, which
+   spares updates the work of shrinking. Many groups that each have one busy spell then take the sum
+   of those spells.
 
 ## Rules that must always hold
 1. The breakdown shows what each owner really held at the highest moment, whatever happened since.

@@ -56,14 +56,24 @@ demo/main.stet is a longer example, with times and a refusal. Build it with
 - A refused call fails with `:not_held`, which says who was short and by how much, or with
   `:total_too_large` if the total wouldn't fit in an Int.
 
+Two things matter if your program has a `must` line:
+- Code that makes updates can't be under `must not panic`, because of the limit on steps below.
+- Under `must only panic explicitly`, Stet won't use the package's claims to rule out one of your own
+  run-time checks, such as that `peak.amount - total` is an `Amount`. Write
+  `Amount.of(n) else panic("why")` there, or `proved require` in place of a `require`.
+
 ## Cost
 A gain or a release takes constant time (amortized), and a batch takes time in proportion to its
-size. A breakdown visits the owners and sorts them. Owners who hold nothing and have no share in a
-peak are forgotten, at once or as new ones join their group, so memory doesn't grow with the length
-of a run. Groups are kept for good, since their peaks are part of the answer.
+size. A breakdown visits the owners and sorts them.
 
-Updates are fastest for names of up to 16 bytes and owners who hold less than 2^32, and such an owner
-takes about 50 bytes. Longer names and larger amounts work too, but are kept in a slower map.
+Owners who hold nothing and have no share in a peak are forgotten, at once or when their group next
+runs out of room. So memory doesn't grow as owners come and go, but each group may keep the room
+that its largest crowd needed. A group that has ever held anything is kept for good, at about 350
+bytes, since its peak is part of the answer.
+
+Updates are fastest for names of up to 16 bytes and owners who hold less than 2^32, and in a large
+group such an owner takes about 50 bytes. Longer names and larger amounts work too, but are kept in
+a slower map.
 
 bench/day.stet times a busy server's day of 50 million updates, with every report read 25 times. On a
 shared machine where a cache miss takes 170 ns:
@@ -93,6 +103,7 @@ whoheld.stet and proved.stet.
   `:total_too_large` is only given if nobody is short.
 - `group_peaks` has the peak of each group that ever held anything, once each. The saving is their
   sum less the shared peak, and is never negative.
+- A group that has never held anything isn't kept, even if an update named it.
 - A new tracker holds nothing, and all its peaks are 0.
 - No sum overflows and no index is out of range, apart from the checks that are named below.
 
@@ -101,7 +112,7 @@ rebuilding a table and moving an owner to the map change no answer, and that a b
 made in order is undone exactly.
 
 The proofs take the claims of Stet's own library as given, such as those of Map and the sorts. They're
-about calls that return, and say nothing of time or memory.
+about calls that return, and put no limit on time or memory.
 
 ## What's checked at run time
 - An update panics if the tracker has already accepted 2^56 of them.
