@@ -14,8 +14,10 @@ pub fn replay(updates: [(Update, Moment?)], group: Str) -> List<Tracker> {
   for (update, time) in updates {
     invariant history.size == tracker.step + 1 and identical(history[tracker.step], tracker)
 
-    // Both rules hold after every update, and not only after the last.
+    // This holds after every update, and not only after the last.
     invariant remembers_the_peak(tracker, history)
+
+    // So does the group's own rule.
     invariant remembers_the_peak_of(group, tracker, history)
 
     if is_accepted(edit tracker, update, time) { history.push(tracker) }

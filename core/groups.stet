@@ -70,12 +70,7 @@ pub inline fn Groups.gain(
   claim @follows(old self, now, shared_peak) and @differs_by(old self, group, owner, amount)
   claim @only_adds_holders(old self)
 
-  if amount == 0 {
-    proof settled_groups_follow(self, now, shared_peak)
-    return
-  }
-
-  proof group_is_within_total(self, group)
+  if amount == 0 { return }
   position = @find_or_add(group)
   spec found = self
   edit members = @by_name.value_at(position)

@@ -153,7 +153,6 @@ fn look_for_peaks(edit groups: Groups, changes: [Change], now: When, shared_peak
   claim every group: Text { groups.group(group).ends((old groups).group(group), now) }
 
   for at, change in changes {
-    invariant groups.has_groups_of(old groups)
     invariant every group: Text {
       (members, was) = (groups.group(group), (old groups).group(group))
       if gains_in(changes[..at], group) { members.ends(was, now) } else { identical(members, was) }

@@ -7,10 +7,6 @@ pub proof fn empty_has_no_shares(members: Group) {
   claim every step: Step { members.total_at_shared_peak(step) == 0 }
 }
 
-pub proof fn group_is_within_total(groups: Groups, name: Str) {
-  claim groups.group(name).total <= groups.total()
-}
-
 // A group that an update doesn't name follows it just by staying as it was.
 proof fn settled_groups_follow(groups: Groups, now: When, shared_peak: Step) {
   require groups.is_settled(now.step, shared_peak)
