@@ -1,35 +1,44 @@
 # Notes
 
 ## Open questions about the spec
-1. Does rule 8 cover a program that says `must not panic`? Today it can't make updates, since one
-   panics after 2^56 steps. A new refusal for that would break each caller's `match`.
-2. Does rule 8 cover a program that, under `must only panic explicitly`, needs the package's claims
-   to rule out a run-time check of its own? Today it has to be reworded as README.md says. Stet
-   doesn't let an importer's checks use claims that rest on a `proved require`, as the updates' do.
-3. Should a group give memory back once a crowd has left it? Today it may keep that room, which
-   spares updates the work of shrinking. Many groups that each have one busy spell then take the sum
-   of those spells.
+1. Does "a value to keep" mean that a statement has to outlast its program? Today it's kept in
+   memory, and has no saved form. Nor has a tracker, whose steps a later statement has to continue.
 
 ## Rules that must always hold
-1. The breakdown shows what each owner really held at the highest moment, whatever happened since.
+1. The breakdown shows what each owner really held at the period's highest moment, whatever happened
+   since.
 2. The shares at a peak add up exactly to that peak.
 3. A tie keeps the earliest moment.
 4. A batch is judged only by its end result. That goes for refusals as well as peaks, so a batch may
    list a release before the gain that pays for it.
 5. Releasing more than an owner holds is refused, and changes nothing.
-6. A group's peak is the most that it ever held, whatever the other groups were doing.
+6. A group's peak is the most that it held in the period, whatever the other groups were doing.
 7. An update stays cheap, however many owners there are, whatever their names, and however often the
    record is broken.
 8. A program that imports the package can be proved and released with the ordinary commands,
-   whichever calls it uses, and with no change to its copy of the package.
+   whichever calls it uses, and with no change to its copy of the package. The owner accepts the two
+   limits that README.md gives for programs which restrict panics.
 9. Everything that README.md calls proved stays proved, of the code that the public calls run.
+10. A statement shows who really held its period's highest total, at the earliest moment that reached
+    it, counting what was carried in. The owners' shares add up exactly to that peak, and so do the
+    groups' parts.
+11. Closing never changes what anyone holds.
+12. Joined statements say exactly what one long period would have said, however they're bracketed.
 
 ## Other rules
 - Groups have one level: a group holds no other groups, and an owner is in one group.
 - The saving is the sum of the groups' peaks less the shared peak.
-- A moment is one accepted gain, release or batch, in the order of the calls.
+- A moment is one accepted gain, release, batch or close, in the order of the calls.
 - The same owner's name in two groups is two owners. A batch can move an amount from one to the other.
-- Before anything is held, every peak is 0, at step 0. A name that was never used reads as 0.
+- The first period starts at step 0, with no time, and each later one at the step and time of a close.
+  Its peaks start there too, with what's held as their shares. With nothing held, the shared peak is 0
+  there.
+- A name that has held nothing in the period reads as 0, and such a group's peak is at step 0.
+- A statement of the open period ends at the current step, with no time. Taking one isn't a step.
+- A join is refused, giving both steps, unless the second statement starts at the step where the first
+  ends. Their times aren't compared.
+- After a close, a tracker's memory is in proportion to the owners and groups that hold something.
+  Within a period, a group may keep the room that its largest crowd needed.
 - An amount of 0 and an empty batch are accepted, and count as a step. A refused update doesn't count.
 - In a list, equal amounts go by group and then by owner, comparing bytes.
 - If a batch leaves several owners short, the refusal names one: the first listed, in the first
