@@ -254,7 +254,7 @@ pub fn Tracker.shares_at_group_peak(self, group: Str) -> List<Share> {
   }
 
   members = @groups.get(group) else return []
-  breakdown.of_group(group, members)
+  breakdown.of_group(group, members, members.own_peak())
 }
 
 // The own peak of each group that has ever held anything, with the highest first.

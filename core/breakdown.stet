@@ -49,15 +49,15 @@ fn sorted_by_name(groups: Groups) -> List<(Str, read Group)> {
   pairs
 }
 
-pub fn of_group(name: Str, members: Group) -> List<Share> {
-  claim lists_group(result, name, members, members.own_peak())
-  claim result.sum(share => share.amount) == members.peak.amount
+pub fn of_group(name: Str, members: Group, reading: Reading) -> List<Share> {
+  claim lists_group(result, name, members, reading)
+  claim result.sum(share => share.amount) == members.owners.sum(reading)
 
   names = [name]
   var listing = Listing(names)
-  members.owners.list(edit listing, 0, :group_peak(members.peak.when.step))
+  members.owners.list(edit listing, 0, reading)
   shares = listing.largest_first()
-  proof one_group_adds_up(shares, name, members, members.own_peak())
+  proof one_group_adds_up(shares, name, members, reading)
   shares
 }
 

@@ -25,6 +25,8 @@ pub fn Group.held(self, owner: Str) -> Amount {
   @owners.get(owner).held
 }
 
+pub fn Group.own_peak(self) -> Reading { :group_peak(@peak.when.step) }
+
 pub fn Group.held_at_own_peak(self, owner: Str) -> Amount {
   claim result == @amount(owner, @own_peak())
 
@@ -162,8 +164,6 @@ inline fn Group.steps(self, now: Step, shared_peak: Step) -> Steps {
 pub spec fn Group.amount(self, owner: Str, reading: Reading) -> Int {
   @owners.holding_of(owner).amount(reading)
 }
-
-pub spec fn Group.own_peak(self) -> Reading { :group_peak(@peak.when.step) }
 
 pub spec fn Group.total_at_shared_peak(self, shared_peak: Step) -> Int {
   @owners.sum(:shared_peak(shared_peak))
