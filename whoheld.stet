@@ -16,6 +16,7 @@ import ./core/in_order
 import ./core/listing
 import ./core/owners
 import ./core/peak as peaks
+import ./core/statement as statements
 
 pub type Amount = peaks.Amount
 pub type Step = peaks.Step
@@ -23,8 +24,9 @@ pub type When = peaks.When
 pub type Peak = peaks.Peak
 pub type Change = batch.Change  // :gain(group, owner, amount) or :release(group, owner, amount)
 pub type Share = listing.Share
-
-pub data GroupPeak { group: Text, peak: Peak }
+pub type GroupPeak = peaks.GroupPeak
+pub type GroupPart = statements.GroupPart
+pub type Statement = statements.Statement
 
 pub type Tracker {
   groups: Groups,
@@ -278,6 +280,25 @@ pub fn Tracker.saved_by_sharing(self) -> i128 {
   var separate = i128(0)
   for _, members in @groups.by_name { separate += members.peak.amount }
   separate - @peak.amount
+}
+
+// A statement of the open period, which ends at the current step.
+pub fn Tracker.statement_so_far(self) -> Statement {
+  claim result.start == When {} and result.end == When { step: @step }
+  claim @is_reported_by(result)
+
+  statements.of(@groups, @peak, When {}, When { step: @step })
+}
+
+// The statement has the tracker's peaks, and the same shares of each.
+pub spec fn Tracker.is_reported_by(self, statement: Statement) -> Bool {
+  statement.peak == @peak
+    and statement.sum_of_group_peaks() == @sum_of_group_peaks()
+    and (every group: Text { statement.group_peak(group) == @group_peak(group) })
+    and every group: Text, owner: Text {
+      statement.held_at_peak(group, owner) == @held_at_peak(group, owner)
+        and statement.held_at_group_peak(group, owner) == @held_at_group_peak(group, owner)
+    }
 }
 
 pub spec fn Tracker.sum_of_group_peaks(self) -> Int {

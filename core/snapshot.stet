@@ -11,6 +11,8 @@ pub type Snapshot { pub readonly total: Amount, pub readonly by_owner: Map<Text,
   claim @total == @by_owner.values().sum()
   claim every _, amount in @by_owner { amount > 0 }
 
+pub Snapshot is Equal
+
 pub fn Snapshot.new(members: Group, reading: Reading) -> Snapshot {
   proved require members.owners.sum(reading) <= Int.max_value()
   claim result.total == members.owners.sum(reading)
@@ -26,7 +28,7 @@ pub fn Snapshot.new(members: Group, reading: Reading) -> Snapshot {
 
 pub fn Snapshot.held(self, owner: Str) -> Amount { @by_owner.get(owner) else 0 }
 
-pub fn Snapshot.shares(self, group: Str) -> List<Share> {
+pub fn Snapshot.listed(self, group: Str) -> List<Share> {
   claim result.sum(share => share.amount) == @total
   claim every share: Share {
     result.count_of(share)

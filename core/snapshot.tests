@@ -10,7 +10,7 @@ test "a snapshot has the amounts of one moment, largest first, and leaves out th
 
   at_peak = Snapshot(group, :group_peak(1))
   expect at_peak.total == 9 and at_peak.held(bo) == 7 and at_peak.held("cy") == 0
-  expect at_peak.shares("web")
+  expect at_peak.listed("web")
     == [Share { group: "web", owner: bo, amount: 7 }, Share { group: "web", owner: ann, amount: 2 }]
 
   now = Snapshot(group, :now)

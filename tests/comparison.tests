@@ -2,7 +2,7 @@
 // and amounts. Every answer has to be the same, down to the details of a refusal.
 
 import random
-import whoheld { Change, Refusal, Tracker }
+import whoheld { Change, Refusal, Statement, Tracker }
 import ./plain
 
 type Both { fast: Tracker = Tracker(), plain: plain.Tracker = plain.Tracker() }
@@ -56,6 +56,19 @@ fn Both.expect_same_reports(self) {
   expect @fast.group_peaks() == @plain.group_peaks()
   for row in @plain.group_peaks() {
     expect @fast.shares_at_group_peak(row.group) == @plain.shares_at_group_peak(row.group)
+  }
+
+  @expect_same_in(@fast.statement_so_far())
+}
+
+fn Both.expect_same_in(self, statement: Statement) {
+  shares = @plain.shares_at_peak()
+  expect statement.peak == @plain.peak and statement.shares_at_peak() == shares
+  expect shares.all(share => statement.held_at_peak(share.group, share.owner) == share.amount)
+  expect statement.saved_by_sharing() == @plain.saved_by_sharing()
+  expect statement.group_peaks() == @plain.group_peaks()
+  for row in @plain.group_peaks() {
+    expect statement.shares_at_group_peak(row.group) == @plain.shares_at_group_peak(row.group)
   }
 }
 

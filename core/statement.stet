@@ -1,0 +1,143 @@
+// A period's peaks and who held them. The reports are a Tracker's, in the same orders.
+
+import ./groups { Groups }
+import ./holding { Reading }
+import ./listing { Share }
+import ./peak { Amount, GroupPeak, Peak, When }
+import ./snapshot { Snapshot }
+
+// What a group held when the shared total peaked.
+pub data GroupPart { group: Text, amount: Amount }
+
+data OwnPeak { when: When, shares: Snapshot }
+
+fn OwnPeak.peak(self) -> Peak { Peak { amount: @shares.total, when: @when } }
+
+pub type Statement {
+  pub readonly start: When,
+  pub readonly end: When,
+  pub readonly peak: Peak,
+  parts: Map<Text, Snapshot>,     // Each group that held part of the shared peak.
+  own_peaks: Map<Text, OwnPeak>,  // Each group that held anything in the period.
+}
+  claim @peak.amount == @parts.values().sum(shares => shares.total)
+  claim every group, shares in @parts { 0 < shares.total <= @group_peak(group).amount }
+  claim every _, own in @own_peaks { own.shares.total > 0 }
+
+pub Statement is Equal
+
+pub fn of(groups: Groups, peak: Peak, start: When, end: When) -> Statement {
+  spec at_peak = Reading.shared_peak(peak.when.step)
+  proved require peak.amount == groups.total_at_shared_peak(peak.when.step)
+  proved require every _, members in groups.by_name {
+    members.total_at_shared_peak(peak.when.step) <= members.peak.amount and members.peak.amount > 0
+  }
+
+  claim result.start == start and result.end == end and result.peak == peak
+  claim result.sum_of_group_peaks() == groups.by_name.values().sum(members => members.peak.amount)
+  claim every group: Text { result.group_peak(group) == groups.group(group).peak }
+  claim every group: Text, owner: Text {
+    members = groups.group(group)
+    result.held_at_peak(group, owner) == members.amount(owner, at_peak)
+      and result.held_at_group_peak(group, owner) == members.amount(owner, members.own_peak())
+  }
+
+  var parts = Map<Text, Snapshot>(), own_peaks = Map<Text, OwnPeak>()
+  for group, members in groups.by_name {
+    shares = Snapshot(members, :shared_peak(peak.when.step))
+    if shares.total > 0 { parts[group] = shares }
+    own_peaks[group] = OwnPeak {
+      when: members.peak.when,
+      shares: Snapshot(members, members.own_peak()),
+    }
+  }
+
+  Statement { start, end, peak, parts, own_peaks }
+}
+
+// What an owner held when the shared total peaked. Here and below, a name that held nothing in the
+// period reads as 0.
+pub fn Statement.held_at_peak(self, group: Str, owner: Str) -> Amount {
+  @parts.get(group)?.held(owner) else 0
+}
+
+// What an owner held when its own group peaked.
+pub fn Statement.held_at_group_peak(self, group: Str, owner: Str) -> Amount {
+  @own_peaks.get(group)?.shares.held(owner) else 0
+}
+
+// The most that a group held, which needn't have been when the shared total peaked.
+pub fn Statement.group_peak(self, group: Str) -> Peak { @own_peaks.get(group)?.peak() else Peak {} }
+
+// Who held the shared peak, with the largest share first. Owners who held nothing are left out.
+pub fn Statement.shares_at_peak(self) -> List<Share> {
+  claim result.sum(share => share.amount) == @peak.amount
+  claim every share: Share {
+    result.count_of(share)
+      == Int(share.amount > 0 and share.amount == @held_at_peak(share.group, share.owner))
+  }
+
+  claim every group: Text {
+    result.filter(share => share.group == group).sum(share => share.amount) == @part_of(group)
+  }
+
+  var all = List<Share>()
+  for group, shares in @parts { all.append(shares.listed(group)) }
+  all.sort_by(share => (-share.amount, share.group[..], share.owner[..]))
+  all
+}
+
+// Who held a group's own peak, listed in the same way.
+pub fn Statement.shares_at_group_peak(self, group: Str) -> List<Share> {
+  claim result.sum(share => share.amount) == @group_peak(group).amount
+  claim every share: Share {
+    result.count_of(share) == Int(
+      share.group == group
+        and share.amount > 0
+        and share.amount == @held_at_group_peak(group, share.owner)
+    )
+  }
+
+  own = @own_peaks.get(group) else return []
+  own.shares.listed(group)
+}
+
+// Each group's part of the shared peak, with the largest first. Groups that had none are left out.
+pub fn Statement.parts_at_peak(self) -> List<GroupPart> {
+  claim result.sum(row => row.amount) == @peak.amount
+  claim every row: GroupPart {
+    result.count_of(row) == Int(row.amount > 0 and row.amount == @part_of(row.group))
+  }
+
+  var rows = @parts.map((group, shares) => GroupPart { group, amount: shares.total })
+  rows.sort_by(row => (-row.amount, row.group[..]))
+  rows
+}
+
+// The own peak of each group that held anything, with the highest first.
+pub fn Statement.group_peaks(self) -> List<GroupPeak> {
+  claim every row: GroupPeak {
+    result.count_of(row) == Int(row.peak.amount > 0 and row.peak == @group_peak(row.group))
+  }
+
+  var rows = @own_peaks.map((group, own) => GroupPeak { group, peak: own.peak() })
+  rows.sort_by(row => (-row.peak.amount, row.group[..]))
+  rows
+}
+
+// How much more capacity it would have taken to give each group enough for its own peak.
+pub fn Statement.saved_by_sharing(self) -> i128 {
+  claim result == @sum_of_group_peaks() - @peak.amount
+  claim result >= 0
+
+  var separate = i128(0)
+  for _, own in @own_peaks { separate += own.shares.total }
+  separate - @peak.amount
+}
+
+// What a group's owners held in all when the shared total peaked.
+pub spec fn Statement.part_of(self, group: Str) -> Int { @parts.get(group)?.total else 0 }
+
+pub spec fn Statement.sum_of_group_peaks(self) -> Int {
+  @own_peaks.values().sum(own => own.shares.total)
+}
