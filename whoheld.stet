@@ -2,6 +2,8 @@
 //
 // An owner is known by its group's name and its own, and needs no registering. A gain or a release
 // takes constant time (amortized), even if it sets a new record.
+//
+// The peaks are those of the open period. Closing it returns its statement, and starts the next.
 
 pub module
 
@@ -11,6 +13,7 @@ must only panic explicitly
 
 import ./core/batch { Nets, net_in, net_of_all, net_of_owner, sum_of_nets }
 import ./core/breakdown
+import ./core/carry
 import ./core/groups as grouping { Groups }
 import ./core/in_order
 import ./core/listing
@@ -31,19 +34,20 @@ pub type Statement = statements.Statement
 pub type Tracker {
   groups: Groups,
   pub readonly total: Amount,  // What all the owners hold now.
-  pub readonly peak: Peak,     // The highest that the total has been, and when it first got there.
-  pub readonly step: Step,     // How many updates have been accepted.
+  pub readonly peak: Peak,     // The period's highest total, and when it first got there.
+  pub readonly step: Step,     // How many updates and closes have been accepted.
+  pub readonly period_start: When,
 }
   claim @total == @groups.total()
   claim @peak.amount == @groups.total_at_shared_peak(@peak.when.step)
-  claim @total <= @peak.amount and @peak.when.step <= @step
+  claim @total <= @peak.amount and @period_start.step <= @peak.when.step <= @step
   claim @groups.is_settled(@step + 1, @peak.when.step)
   claim every group: Text {
     members = @groups.group(group)
     members.total_at_shared_peak(@peak.when.step) <= members.peak.amount
   }
 
-  // A group is kept for good, so it's only kept if it has a peak to report.
+  // A group is kept for the whole period, so it's only kept if it has a peak to report.
   claim every group: Text {
     @groups.by_name.has(group) == (@groups.group(group).peak.amount > 0)
   }
@@ -66,6 +70,7 @@ Refusal is Shown {
 
 pub fn Tracker.new() -> Tracker {
   claim result.total == 0 and result.step == 0 and result.peak == Peak {}
+  claim result.period_start == When {}
   claim every group: Text {
     result.group_total(group) == 0 and result.group_peak(group) == Peak {}
   }
@@ -76,7 +81,7 @@ pub fn Tracker.new() -> Tracker {
       and result.held_at_group_peak(group, owner) == 0
   }
 
-  Tracker { groups: Groups(), total: 0, peak: Peak {}, step: 0 }
+  Tracker { groups: Groups(), total: 0, peak: Peak {}, step: 0, period_start: When {} }
 }
 
 // The three updates say `simd` so as to get a version for newer processors, with cheaper shifts.
@@ -144,6 +149,23 @@ pub simd fn Tracker.apply(edit self, changes: [Change], time: Moment? = none) fa
   proof claims_hold_after_update(@groups, @peak, old self, now)
 }
 
+// Ends the open period, as one step, and returns its statement. The next period starts at that step
+// and time, with whatever is held. Owners and groups that hold nothing are forgotten.
+pub fn Tracker.close_period(edit self, time: Moment? = none) -> Statement {
+  claim result.start == old @period_start and result.end == @period_start
+  claim (old self).is_reported_by(result)
+  claim @step == old @step + 1 and @period_start == When { step: @step, time }
+  claim @holds_the_same_as(old self) and @has_just_started()
+
+  now = When { step: @next_step(), time }
+  closed = statements.of(@groups, @peak, @period_start, now)
+  @groups = carry.into_new_period(@groups, now)
+  @step = now.step
+  @period_start = now
+  @peak = Peak { amount: @total, when: now }
+  closed
+}
+
 inline fn Tracker.next_step(self) -> Step {
   Step.of(@step + 1) else panic("a tracker can count at most 2^56 updates")
 }
@@ -198,7 +220,7 @@ fn first_shortfall(groups: Groups, plan: Map<Text, Nets>) -> Shortfall? {
   none
 }
 
-// What an owner holds now. Here and below, a name that has never been used holds nothing.
+// What an owner holds now. Here and below, a name that has held nothing in the period reads as 0.
 pub fn Tracker.held(self, group: Str, owner: Str) -> Amount {
   claim result == @groups.held(group, owner)
 
@@ -226,7 +248,8 @@ pub fn Tracker.group_total(self, group: Str) -> Amount {
   @groups.get(group)?.total else 0
 }
 
-// The most that a group has held, which needn't have been when the shared total peaked.
+// The most that a group has held in the period, which needn't have been when the shared total
+// peaked.
 pub fn Tracker.group_peak(self, group: Str) -> Peak {
   claim result == @groups.group(group).peak
 
@@ -259,7 +282,7 @@ pub fn Tracker.shares_at_group_peak(self, group: Str) -> List<Share> {
   breakdown.of_group(group, members, members.own_peak())
 }
 
-// The own peak of each group that has ever held anything, with the highest first.
+// The own peak of each group that has held anything in the period, with the highest first.
 pub fn Tracker.group_peaks(self) -> List<GroupPeak> {
   claim every row: GroupPeak {
     result.count_of(row) == Int(row.peak.amount > 0 and row.peak == @group_peak(row.group))
@@ -284,10 +307,10 @@ pub fn Tracker.saved_by_sharing(self) -> i128 {
 
 // A statement of the open period, which ends at the current step.
 pub fn Tracker.statement_so_far(self) -> Statement {
-  claim result.start == When {} and result.end == When { step: @step }
+  claim result.start == @period_start and result.end == When { step: @step }
   claim @is_reported_by(result)
 
-  statements.of(@groups, @peak, When {}, When { step: @step })
+  statements.of(@groups, @peak, @period_start, When { step: @step })
 }
 
 // The statement has the tracker's peaks, and the same shares of each.
@@ -303,6 +326,25 @@ pub spec fn Tracker.is_reported_by(self, statement: Statement) -> Bool {
 
 pub spec fn Tracker.sum_of_group_peaks(self) -> Int {
   @groups.by_name.values().sum(members => members.peak.amount)
+}
+
+pub spec fn Tracker.holds_the_same_as(self, other: Tracker) -> Bool {
+  @total == other.total
+    and (every group: Text { @group_total(group) == other.group_total(group) })
+    and every group: Text, owner: Text { @held(group, owner) == other.held(group, owner) }
+}
+
+// Each peak is what's held now, at the period's start. A group that holds nothing has no peak.
+pub spec fn Tracker.has_just_started(self) -> Bool {
+  @peak == Peak { amount: @total, when: @period_start }
+    and (every group: Text {
+      amount = @group_total(group)
+      @group_peak(group) == if amount > 0 { Peak { amount, when: @period_start } } else { Peak {} }
+    })
+    and every group: Text, owner: Text {
+      @held_at_peak(group, owner) == @held(group, owner)
+        and @held_at_group_peak(group, owner) == @held(group, owner)
+    }
 }
 
 // One owner's amount has changed by `net`, and nobody else's has.
@@ -343,6 +385,7 @@ pub spec fn Tracker.differs_by_batch(self, before: Tracker, changes: [Change]) -
 pub spec fn Tracker.follows(self, before: Tracker, time: Moment?) -> Bool {
   now = When { step: @step, time }
   @step == before.step + 1
+    and @period_start == before.period_start
     and @peak_follows(before, now)
     and every group: Text { @group_peak_follows(before, group, now) }
 }

@@ -299,3 +299,13 @@ test "a batch is refused after more steps than fit in 32 bits, and leaves no tra
   expect tracker.apply(changes + [:gain("web", "ann", Int.max_value())]) fails :total_too_large
   expect tracker == before
 }
+
+test "a period is closed after more steps than fit in 32 bits" {
+  late = any_late_step()
+  var tracker = web_at_late_step(late)
+  expect tracker.close_period().peak == Peak { amount: 50, when: When { step: 5 } }
+
+  tracker.release("web", "bo", 10)
+  expect tracker.total == 36 and tracker.peak == Peak { amount: 46, when: When { step: late + 1 } }
+  expect listed(tracker.shares_at_group_peak("web")) == ["an =10", "bo=10", "cy=10", "ann=6"]
+}

@@ -1,4 +1,4 @@
-// A tracker's groups. One is only added when it gains something, and none is ever removed, so each
+// A period's groups. One is only added when it holds something, and none is ever removed, so each
 // keeps its position.
 
 part proofs/groups
@@ -49,6 +49,18 @@ fn Groups.add(edit self, name: Str) -> Int {
   proof empty_has_no_shares(Group())
   @shortcuts.push(name)
   @by_name.position_or_insert(name, Group())
+}
+
+// Adds a group that already has its owners.
+pub fn Groups.add_whole(edit self, name: Str, take members: Group) {
+  proved require not @by_name.has(name)
+  claim identical(@by_name.get(name), members) and @total() == (old self).total() + members.total
+  claim every other: Text {
+    other == name or identical(@by_name.get(other), (old self).by_name.get(other))
+  }
+
+  @shortcuts.push(name)
+  @by_name[name] = members
 }
 
 pub fn Groups.get(self, name: Str) -> read Group? {

@@ -77,3 +77,23 @@ test "an update that gives a new group nothing doesn't keep it" {
   expect tracker.step == 100 and tracker.group_peaks() == []
   expect size is not none and bytes.memory_size(tracker) == size
 }
+
+test "closing forgets the owners and groups that hold nothing, and gives back their room" {
+  names = names_for(each(Naming.all), 1000)
+  amount = each(1, 1 << 40)
+  staying = each(0, 1, 30)
+  var tracker = Tracker(), fresh = Tracker()
+  for group in groups {
+    for owner in names { tracker.gain(group, owner, amount) }
+    for owner in names[staying..] { tracker.release(group, owner, amount) }
+    for owner in names[..staying] { fresh.gain(group, owner, amount) }
+  }
+
+  for group in names {
+    tracker.gain(group, "visitor", amount)
+    tracker.release(group, "visitor", amount)
+  }
+
+  _ = tracker.close_period()
+  expect bytes.memory_size(fresh) is some(size) and bytes.memory_size(tracker) == size
+}

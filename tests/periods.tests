@@ -1,6 +1,6 @@
 // Statements, closing and joining, as a user sees them.
 
-import whoheld { Peak, Share, Statement, Tracker, When }
+import whoheld { GroupPeak, Peak, Share, Shortfall, Statement, Tracker, When }
 
 fn at(step: Int, seconds: Int? = none) -> When {
   When { step, time: seconds.map(n => Moment.from_seconds(n)) }
@@ -60,4 +60,68 @@ test "the parts go by size and then by name, and leave out a group that had none
   expect group_peaks(statement)
     == [("gone", 9, at(1)), ("mail", 5, at(6)), ("jobs", 4, at(4)), ("web", 4, at(3))]
   expect listed(statement.shares_at_group_peak("gone")) == "x 9"
+}
+
+// These run one tracker through its periods, and return it with the statements so far.
+fn after_a() -> (Tracker, Statement) {
+  var tracker = first_day()
+  a = tracker.close_period(Moment.from_seconds(100))
+  (tracker, a)
+}
+
+fn after_b() -> (Tracker, Statement, Statement) {
+  var (tracker, a) = after_a()
+  tracker.release("web", "cache", 60)
+  tracker.gain("db", "index", 60)
+  expect tracker.peak == Peak { amount: 95, when: at(5, 100) }  // That's a tie.
+  tracker.gain("db", "index", 10)
+  expect tracker.release("web", "api", 26) fails :not_held(Shortfall {
+    group: "web",
+    owner: "api",
+    short_by: 1,
+  })
+
+  b = tracker.close_period(Moment.from_seconds(200))
+  (tracker, a, b)
+}
+
+test "closing returns the period's statement, which later periods leave as it was" {
+  a = each(after_a().1, after_b().1)
+  expect a.start == at(0) and a.end == at(5, 100)
+  expect a.peak == Peak { amount: 105, when: at(3) }
+  expect listed(a.shares_at_peak()) == "backup 50, cache 30, api 25"
+  expect parts(a) == "web 55, jobs 50"
+  expect group_peaks(a) == [("web", 95, at(4)), ("jobs", 50, at(3))]
+  expect listed(a.shares_at_group_peak("web")) == "cache 70, api 25"
+  expect a.saved_by_sharing() == 40
+}
+
+test "the next period starts with what's held, and a group that holds nothing reads as unused" {
+  (tracker, _) = after_a()
+  peak = Peak { amount: 95, when: at(5, 100) }
+  expect tracker.step == 5 and tracker.period_start == at(5, 100) and tracker.total == 95
+  expect tracker.peak == peak and tracker.group_peaks() == [GroupPeak { group: "web", peak }]
+  expect listed(tracker.shares_at_peak()) == "cache 70, api 25"
+  expect listed(tracker.shares_at_group_peak("web")) == "cache 70, api 25"
+  expect tracker.group_peak("jobs") == Peak {} and tracker.held_at_peak("jobs", "backup") == 0
+  expect tracker.saved_by_sharing() == 0
+}
+
+test "a later period's statement counts what was carried in" {
+  (_, _, b) = after_b()
+  expect b.start == at(5, 100) and b.end == at(9, 200)
+  expect b.peak == Peak { amount: 105, when: at(8) }
+  expect listed(b.shares_at_peak()) == "index 70, api 25, cache 10"
+  expect parts(b) == "db 70, web 35"
+  expect group_peaks(b) == [("web", 95, at(5, 100)), ("db", 70, at(8))]
+  expect b.saved_by_sharing() == 60
+}
+
+test "the largest total is carried into the next period, and still can't be added to" {
+  var tracker = Tracker()
+  tracker.gain("web", "cache", Int.max_value() - 1)
+  tracker.gain(each("web", "jobs"), "next", 1)
+  expect tracker.close_period().peak.amount == Int.max_value()
+  expect tracker.peak == Peak { amount: Int.max_value(), when: at(3) }
+  expect tracker.gain("db", "index", 1) fails :total_too_large
 }
