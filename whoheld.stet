@@ -30,6 +30,7 @@ pub type Share = listing.Share
 pub type GroupPeak = peaks.GroupPeak
 pub type GroupPart = statements.GroupPart
 pub type Statement = statements.Statement
+pub type NotAdjacent = statements.NotAdjacent
 
 pub type Tracker {
   groups: Groups,

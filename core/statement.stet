@@ -3,7 +3,7 @@
 import ./groups { Groups }
 import ./holding { Reading }
 import ./listing { Share }
-import ./peak { Amount, GroupPeak, Peak, When }
+import ./peak { Amount, GroupPeak, Peak, Step, When }
 import ./snapshot { Snapshot }
 
 // What a group held when the shared total peaked.
@@ -25,6 +25,15 @@ pub type Statement {
   claim every _, own in @own_peaks { own.shares.total > 0 }
 
 pub Statement is Equal
+
+// A join was refused, because the second statement doesn't start where the first ends.
+pub data NotAdjacent { first_ends: Step, second_starts: Step }
+
+NotAdjacent is Shown {
+  fn text(self) -> Text {
+    "the first statement ends at step {@first_ends}, but the second starts at step {@second_starts}"
+  }
+}
 
 pub fn of(groups: Groups, peak: Peak, start: When, end: When) -> Statement {
   spec at_peak = Reading.shared_peak(peak.when.step)
@@ -53,6 +62,29 @@ pub fn of(groups: Groups, peak: Peak, start: When, end: When) -> Statement {
   }
 
   Statement { start, end, peak, parts, own_peaks }
+}
+
+// The statement of this period and the next, as if they had been one.
+pub fn Statement.join(self, next: Statement) -> Statement fails NotAdjacent {
+  claim fails == (next.start.step != @end.step)
+  claim if fails refusal {
+    refusal.first_ends == @end.step and refusal.second_starts == next.start.step
+  }
+
+  claim if succeeds { result.is_join_of(self, next) }
+
+  if next.start.step != @end.step {
+    fail NotAdjacent { first_ends: @end.step, second_starts: next.start.step }
+  }
+
+  // A tie keeps the earlier period's moment. What was carried into the later one can only tie.
+  var own_peaks = @own_peaks
+  for group, own in next.own_peaks {
+    if own.shares.total > @group_peak(group).amount { own_peaks[group] = own }
+  }
+
+  higher = if next.peak.amount > @peak.amount { next } else { self }
+  Statement { start: @start, end: next.end, peak: higher.peak, parts: higher.parts, own_peaks }
 }
 
 // What an owner held when the shared total peaked. Here and below, a name that held nothing in the
@@ -140,4 +172,27 @@ pub spec fn Statement.part_of(self, group: Str) -> Int { @parts.get(group)?.tota
 
 pub spec fn Statement.sum_of_group_peaks(self) -> Int {
   @own_peaks.values().sum(own => own.shares.total)
+}
+
+// Each peak, with its shares, is the first period's unless the second's is higher.
+pub spec fn Statement.is_join_of(self, first: Statement, second: Statement) -> Bool {
+  @start == first.start
+    and @end == second.end
+    and @has_peak_of(if second.peak.amount > first.peak.amount { second } else { first })
+    and every group: Text {
+      is_higher = second.group_peak(group).amount > first.group_peak(group).amount
+      @has_group_peak_of(if is_higher { second } else { first }, group)
+    }
+}
+
+pub spec fn Statement.has_peak_of(self, other: Statement) -> Bool {
+  @peak == other.peak and every group: Text, owner: Text {
+    @held_at_peak(group, owner) == other.held_at_peak(group, owner)
+  }
+}
+
+pub spec fn Statement.has_group_peak_of(self, other: Statement, group: Str) -> Bool {
+  @group_peak(group) == other.group_peak(group) and every owner: Text {
+    @held_at_group_peak(group, owner) == other.held_at_group_peak(group, owner)
+  }
 }

@@ -1,6 +1,6 @@
 // Statements, closing and joining, as a user sees them.
 
-import whoheld { GroupPeak, Peak, Share, Shortfall, Statement, Tracker, When }
+import whoheld { GroupPeak, NotAdjacent, Peak, Share, Shortfall, Statement, Tracker, When }
 
 fn at(step: Int, seconds: Int? = none) -> When {
   When { step, time: seconds.map(n => Moment.from_seconds(n)) }
@@ -124,4 +124,79 @@ test "the largest total is carried into the next period, and still can't be adde
   expect tracker.close_period().peak.amount == Int.max_value()
   expect tracker.peak == Peak { amount: Int.max_value(), when: at(3) }
   expect tracker.gain("db", "index", 1) fails :total_too_large
+}
+
+test "joined periods whose peaks tie keep the first one's" {
+  (_, a, b) = after_b()
+  both = a.join(b)
+  expect both.start == at(0) and both.end == at(9, 200)
+  expect both.peak == a.peak and both.shares_at_peak() == a.shares_at_peak()
+  expect both.parts_at_peak() == a.parts_at_peak()
+  expect group_peaks(both) == [("web", 95, at(4)), ("db", 70, at(8)), ("jobs", 50, at(3))]
+  expect both.saved_by_sharing() == 110
+}
+
+test "a join is refused unless the second starts where the first ends" {
+  (_, a, b) = after_b()
+  expect b.join(a) fails NotAdjacent { first_ends: 9, second_starts: 0 }
+  expect a.join(a) fails NotAdjacent { first_ends: 5, second_starts: 0 }
+  expect "{NotAdjacent { first_ends: 9, second_starts: 0 }}"
+    == "the first statement ends at step 9, but the second starts at step 0"
+}
+
+test "the open period joins the closed ones, bracketed either way" {
+  var (tracker, a, b) = after_b()
+  tracker.release("db", "index", 70)
+  tracker.gain("jobs", "backup", 80)
+  c = tracker.statement_so_far()
+  expect tracker.step == 11
+
+  all = each(a.join(b).join(c), a.join(b.join(c)))
+  expect all.start == at(0) and all.end == at(11)
+  expect all.peak == Peak { amount: 115, when: at(11) }
+  expect listed(all.shares_at_peak()) == "backup 80, api 25, cache 10"
+  expect parts(all) == "jobs 80, web 35"
+  expect group_peaks(all) == [("web", 95, at(4)), ("jobs", 80, at(11)), ("db", 70, at(8))]
+  expect all.saved_by_sharing() == 130
+  expect a.join(c) fails NotAdjacent { first_ends: 5, second_starts: 9 }
+}
+
+test "a statement that's taken just after a close has no steps, and joins on either side" {
+  (tracker, a) = after_a()
+  (_, _, b) = after_b()
+  instant = tracker.statement_so_far()
+  expect instant.start == at(5, 100) and instant.end == at(5)
+  expect a.join(instant).end == at(5) and a.join(instant).group_peaks() == a.group_peaks()
+  expect instant.join(b) == b and a.join(instant).join(b) == a.join(b)
+}
+
+test "a period in which nothing is held has a peak of 0 at its start" {
+  var tracker = Tracker()
+  first = tracker.close_period(Moment.from_seconds(100))
+  second = tracker.close_period()
+  both = first.join(second)
+  expect first.peak == Peak { amount: 0, when: at(0) } and both.peak == first.peak
+  expect second.start == at(1, 100) and second.end == at(2)
+  expect second.peak == Peak { amount: 0, when: at(1, 100) }
+
+  statement = each(first, second, both)
+  expect statement.shares_at_peak() == [] and statement.parts_at_peak() == []
+  expect statement.group_peaks() == [] and statement.saved_by_sharing() == 0
+}
+
+test "a joined saving can be more than an Int holds" {
+  most = Int.max_value()
+  var tracker = Tracker(), days = List<Statement>()
+  for group in ["a", "b", "c"] {
+    tracker.gain(group, "x", most)
+    tracker.release(group, "x", most)
+    days.push(tracker.close_period())
+  }
+
+  expect days.all(day => day.saved_by_sharing() == 0)
+  all = days[0].join(days[1]).join(days[2])
+  expect all.peak == Peak { amount: most, when: at(1) }
+  expect all.shares_at_peak() == [Share { group: "a", owner: "x", amount: most }]
+  expect group_peaks(all) == [("a", most, at(1)), ("b", most, at(4)), ("c", most, at(7))]
+  expect "{all.saved_by_sharing()}" == "18446744073709551614"
 }
