@@ -183,3 +183,37 @@ test "any batches give the plain version's answers" (batches: List<List<Change>>
 
   both.expect_same_reports()
 }
+
+test "periods give the plain version's answers, and joined, those of a tracker that isn't closed" {
+  set_time_limit(120s)
+  var traffic = Traffic {
+    rng: random.new(2),
+    naming: each(Naming.all),
+    sizing: each(Sizing.all),
+    groups: each(1, 12),
+  }
+
+  var both = Both {}, unclosed = Tracker(), joined = both.fast.statement_so_far()
+  for n in 0..1500 {
+    time = Moment.from_seconds(n)
+    if traffic.rng.chance(0.02) {
+      both.expect_same_reports()
+      closed = both.fast.close_period(time)
+      both.expect_same_in(closed)
+      both.plain.close_period(time)
+      unclosed.apply([], time)
+      joined = joined.join(closed)
+    } else {
+      changes = traffic.changes(traffic.rng.below(5), n / 500 != 1, both.plain)
+      both.apply(changes, time)
+      _ = refusal_of(() => unclosed.apply(changes, time))
+    }
+  }
+
+  (all, long) = (joined.join(both.fast.statement_so_far()), unclosed.statement_so_far())
+  expect all == long and all.shares_at_peak() == unclosed.shares_at_peak()
+  expect all.parts_at_peak() == long.parts_at_peak() and all.group_peaks() == unclosed.group_peaks()
+  for row in all.group_peaks() {
+    expect all.shares_at_group_peak(row.group) == unclosed.shares_at_group_peak(row.group)
+  }
+}

@@ -2,12 +2,14 @@
 // them.
 
 import random
-import whoheld { Change, GroupPeak, Peak, Share, Tracker, When }
+import whoheld { Change, GroupPart, GroupPeak, Peak, Share, Statement, Tracker, When }
 
 // A negative amount is a release.
 data Move { group: Text, owner: Text, amount: Int }
 type Snapshot = Map<(Text, Text), Int>
-type Model { history: List<Snapshot> = [Map()] }
+
+// The period runs from the step `start` to the last one in the history.
+type Model { history: List<Snapshot> = [Map()], start: Int = 0 }
 
 // The clock runs backward, to show that it has no say in the order.
 fn time_of(step: Int) -> Moment? {
@@ -25,6 +27,8 @@ fn Model.accept(edit self, moves: [Move]) -> Bool {
   true
 }
 
+fn Model.between(self, start: Int, end: Int) -> Model { Model { history: @history[..=end], start } }
+
 // Here and below, a scope is one group, or none for all of them.
 fn Model.shares(self, step: Int, scope: Str?) -> List<Share> {
   var shares = List<Share>()
@@ -37,14 +41,19 @@ fn Model.shares(self, step: Int, scope: Str?) -> List<Share> {
   shares.sorted_by(share => (-share.amount, share.group[..], share.owner[..]))
 }
 
+fn Model.held(self, step: Int, group: Text, owner: Text) -> Int {
+  @history[step].get((group, owner)) else 0
+}
+
 fn Model.total(self, step: Int, scope: Str?) -> Int {
   @shares(step, scope).sum(share => share.amount)
 }
 
 fn Model.peak(self, scope: Str?) -> Peak {
-  totals = List.filled_by(@history.size, step => @total(step, scope))
-  amount = totals.max() else panic("the history starts with step 0")
-  step = totals.find(amount) else panic("the highest total is one of them")
+  totals = List.filled_by(@history.size - @start, n => @total(@start + n, scope))
+  amount = totals.max() else panic("a period has its start")
+  if amount == 0 and scope is not none { return Peak {} }
+  step = @start + (totals.find(amount) else panic("the highest total is one of them"))
   Peak { amount, when: When { step, time: time_of(step) } }
 }
 
@@ -94,6 +103,43 @@ fn expect_agreement(tracker: Tracker, model: Model) {
   expect tracker.saved_by_sharing() == rows.sum(row => row.peak.amount) - peak.amount
   expect tracker.group_peaks()
     == rows.filter(row => row.peak.amount > 0).sorted_by(row => (-row.peak.amount, row.group[..]))
+  expect_statement(tracker.statement_so_far(), model, When { step })
+}
+
+fn expect_statement(statement: Statement, model: Model, end: When) {
+  peak = model.peak(none)
+  expect statement.start == When { step: model.start, time: time_of(model.start) }
+  expect statement.end == end and statement.peak == peak
+  expect statement.shares_at_peak() == model.shares(peak.when.step, none)
+
+  names = model.history[end.step].keys()
+  groups = Set.of(names.map(((group, _)) => group))
+  rows = groups.map(group => GroupPeak { group, peak: model.peak(group) })
+  for row in rows {
+    expect statement.group_peak(row.group) == row.peak
+    expect statement.shares_at_group_peak(row.group) == model.shares(row.peak.when.step, row.group)
+    for (group, owner) in names.filter(((group, _)) => group == row.group) {
+      expect statement.held_at_peak(group, owner) == model.held(peak.when.step, group, owner)
+      expect statement.held_at_group_peak(group, owner)
+        == model.held(row.peak.when.step, group, owner)
+    }
+  }
+
+  parts = groups.map(group => GroupPart { group, amount: model.total(peak.when.step, group) })
+  expect statement.parts_at_peak()
+    == parts.filter(row => row.amount > 0).sorted_by(row => (-row.amount, row.group[..]))
+  expect statement.saved_by_sharing() == rows.sum(row => row.peak.amount) - peak.amount
+  expect statement.group_peaks()
+    == rows.filter(row => row.peak.amount > 0).sorted_by(row => (-row.peak.amount, row.group[..]))
+}
+
+fn close_both(edit tracker: Tracker, edit model: Model) -> Statement {
+  expect model.accept([])
+  step = model.history.size - 1
+  statement = tracker.close_period(time_of(step))
+  expect_statement(statement, model, When { step, time: time_of(step) })
+  model.start = step
+  statement
 }
 
 // With few names and small amounts, ties and refusals are common.
@@ -112,20 +158,64 @@ test "every report agrees with the model after every update" (
   }
 }
 
+fn random_moves(edit rng: random.Rng, model: Model, owners: Int) -> List<Move> {
+  holders = model.shares(model.history.size - 1, none)
+  var moves = List<Move>()
+  for _ in 0..=rng.below(3) {
+    if rng.below(100) < 48 and rng.choice(holders) is some(Share { group, owner, amount }) {
+      moves.push(Move { group, owner, amount: -amount })
+    } else {
+      moves.push(Move {
+        group: "{rng.below(3)}",
+        owner: "{rng.below(owners)}",
+        amount: rng.below(4),
+      })
+    }
+  }
+
+  moves
+}
+
 test "a long run, in which owners come and go, agrees with the model" {
   var rng = random.new(u64(each(0..4))), tracker = Tracker(), model = Model {}
   for round in 1..=300 {
-    holders = model.shares(model.history.size - 1, none)
-    var moves = List<Move>()
-    for _ in 0..=rng.below(3) {
-      if rng.below(100) < 48 and rng.choice(holders) is some(Share { group, owner, amount }) {
-        moves.push(Move { group, owner, amount: -amount })
-      } else {
-        moves.push(Move { group: "{rng.below(3)}", owner: "{rng.below(60)}", amount: rng.below(4) })
-      }
-    }
-
+    moves = random_moves(edit rng, model, owners: 60)
     expect is_accepted(edit tracker, moves) == model.accept(moves)
     if round % 30 == 0 { expect_agreement(tracker, model) }
+  }
+}
+
+// Joins the statements in order, with the brackets in random places.
+fn join_all(statements: [Statement], edit rng: random.Rng) -> Statement {
+  if statements is [only] { return only }
+  middle = 1 + rng.below(statements.size - 1)
+  first = join_all(statements[..middle], edit rng)
+  first.join(join_all(statements[middle..], edit rng))
+}
+
+test "each period, and each run of them joined, agrees with the model" (seed: u64) {
+  var rng = random.new(seed), tracker = Tracker(), model = Model {}, statements = List<Statement>()
+  owners = 1 + rng.below(4)
+  for _ in 0..4 {
+    for _ in 0..rng.below(7) {
+      moves = random_moves(edit rng, model, owners)
+      expect is_accepted(edit tracker, moves) == model.accept(moves)
+    }
+
+    statements.push(
+      if statements.size < 3 {
+        close_both(edit tracker, edit model)
+      } else {
+        tracker.statement_so_far()
+      }
+    )
+    expect_agreement(tracker, model)
+  }
+
+  for to, last in statements {
+    for from, first in statements[..to] {
+      joined = join_all(statements[from..=to], edit rng)
+      expect_statement(joined, model.between(first.start.step, last.end.step), last.end)
+    }
   }
 }

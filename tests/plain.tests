@@ -1,5 +1,6 @@
 // The package as it was before it was tuned, without its proofs or comments. comparison.tests
-// checks that the two give the same answers. They share only the types of those answers.
+// checks that the two give the same answers. They share only the types of those answers. Closing
+// came later, and is written here from its rule.
 
 import whoheld { Amount, Change, GroupPeak, Peak, Refusal, Share, Shortfall, Step, When }
 
@@ -47,6 +48,14 @@ pub fn Tracker.apply(edit self, changes: [Change], time: Moment? = none) fails R
   change_groups(edit @groups, plan, now, @peak.when.step)
   @total = total
   @peak = peak_after(@peak, @total, now)
+}
+
+pub fn Tracker.close_period(edit self, time: Moment?) {
+  @step += 1
+  now = When { step: @step, time }
+  @peak = Peak { amount: @total, when: now }
+  @groups.retain((_, members) => members.total > 0)
+  for _, edit members in @groups { members.peak = Peak { amount: members.total, when: now } }
 }
 
 fn change_groups(
