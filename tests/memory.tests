@@ -97,3 +97,22 @@ test "closing forgets the owners and groups that hold nothing, and gives back th
   _ = tracker.close_period()
   expect bytes.memory_size(fresh) is some(size) and bytes.memory_size(tracker) == size
 }
+
+test "after 200 crowds of 10,000, a close leaves at most twice a new tracker's memory" {
+  set_time_limit(120s)
+  owners = names_for(each(Naming.usual, :long), 10_000)
+  var tracker = Tracker(), fresh = Tracker()
+  for group in names_for(:usual, 200) {
+    for owner in owners { tracker.gain(group, owner, 1) }
+    for owner in owners[1..] { tracker.release(group, owner, 1) }
+    fresh.gain(group, owners[0], 1)
+  }
+
+  statement = tracker.close_period()
+  expect statement.peak.amount == 10_199 and statement.peak.when.step == 3_989_801
+  expect statement.saved_by_sharing() == 1_989_801
+  expect tracker.peak.amount == 200 and tracker.peak.when.step == 3_999_801
+  expect bytes.memory_size(tracker) is some(size)
+    and bytes.memory_size(fresh) is some(least)
+    and size <= 2 * least
+}

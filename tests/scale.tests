@@ -52,3 +52,17 @@ test "visitors stay cheap beside many owners, though each sets a record" {
 
   expect tracker.peak.amount == names.size and tracker.shares_at_peak().size == residents.size + 1
 }
+
+test "closing and joining stay cheap with many owners or groups, whatever their names" {
+  set_time_limit(120s)
+  names = names_for(each(Naming.all), owners)
+  are_groups = each(false, true)
+  pairs = names.map(name => if are_groups { (name[..], "only") } else { ("web", name[..]) })
+  var tracker = Tracker()
+  for (group, owner) in pairs { tracker.gain(group, owner, 1) }
+  first = tracker.close_period()
+  for (group, owner) in pairs { tracker.gain(group, owner, 1) }
+  both = first.join(tracker.statement_so_far())
+  expect both.shares_at_peak().size == owners
+  expect pairs.all(((group, owner)) => both.held_at_peak(group, owner) == 2)
+}
