@@ -19,6 +19,7 @@ import ./core/in_order
 import ./core/listing
 import ./core/owners
 import ./core/peak as peaks
+import ./core/proofs/lists { each_is_listed_once }
 import ./core/statement as statements
 
 pub type Amount = peaks.Amount
@@ -164,6 +165,7 @@ pub fn Tracker.close_period(edit self, time: Moment? = none) -> Statement {
   @step = now.step
   @period_start = now
   @peak = Peak { amount: @total, when: now }
+  proof claims_hold_after_close(@groups, old @groups, now)
   closed
 }
 
@@ -291,7 +293,7 @@ pub fn Tracker.group_peaks(self) -> List<GroupPeak> {
 
   var rows = @groups.by_name.map((group, members) => GroupPeak { group, peak: members.peak })
   rows.sort_by(row => (-row.peak.amount, row.group[..]))
-  proof each_row_is_listed_once(rows)
+  proof each_is_listed_once(rows)
   rows
 }
 

@@ -72,7 +72,7 @@ spec fn lists_all(shares: [Share], groups: Groups, reading: Reading) -> Bool {
   }
 }
 
-spec fn lists_group(shares: [Share], name: Str, members: Group, reading: Reading) -> Bool {
+pub spec fn lists_group(shares: [Share], name: Str, members: Group, reading: Reading) -> Bool {
   every share: Share {
     shares.count_of(share) == Int(share.group == name and has_share(members, share, reading))
   }

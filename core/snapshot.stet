@@ -1,10 +1,13 @@
 // What each of a group's owners held at one moment, copied out so that nothing later changes it.
 
+part proofs/snapshot
+
 import ./breakdown
 import ./group { Group }
 import ./holding { Reading }
 import ./listing { Share }
 import ./peak { Amount }
+import ./proofs/lists { each_is_listed_once }
 
 // The owners are in a breakdown's order, and those who held nothing are left out.
 pub type Snapshot { pub readonly total: Amount, pub readonly by_owner: Map<Text, Amount> }
@@ -20,10 +23,25 @@ pub fn Snapshot.new(members: Group, reading: Reading) -> Snapshot {
 
   // Only the owners' names are kept, so there's no need to copy the group's into each share.
   shares = breakdown.of_group("", members, reading)
-  var by_owner = Map<Text, Amount>()
+  proof each_owner_is_listed_once(shares, members, reading)
+  var by_owner = Map<Text, Amount>(), total: Amount = 0
   by_owner.reserve(shares.size)
-  for share in shares { by_owner[share.owner] = share.amount }
-  Snapshot { total: shares.sum(share => share.amount), by_owner }
+  for at, share in shares {
+    invariant total == by_owner.values().sum() and total == shares[..at].sum(done => done.amount)
+    invariant every owner: Text {
+      by_owner.has(owner) == shares[..at].any(done => done.owner == owner)
+    }
+
+    invariant every owner, amount in by_owner {
+      amount > 0 and amount == members.amount(owner, reading)
+    }
+
+    prove shares[..at + 1].sum(done => done.amount) <= shares.sum(done => done.amount)
+    by_owner[share.owner] = share.amount
+    total += share.amount
+  }
+
+  Snapshot { total, by_owner }
 }
 
 pub fn Snapshot.held(self, owner: Str) -> Amount { @by_owner.get(owner) else 0 }
@@ -35,5 +53,7 @@ pub fn Snapshot.listed(self, group: Str) -> List<Share> {
       == Int(share.group == group and share.amount > 0 and share.amount == @held(share.owner))
   }
 
-  @by_owner.map((owner, amount) => Share { group, owner, amount })
+  shares = @by_owner.map((owner, amount) => Share { group, owner, amount })
+  proof each_is_listed_once(shares)
+  shares
 }

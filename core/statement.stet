@@ -1,9 +1,13 @@
 // A period's peaks and who held them. The reports are a Tracker's, in the same orders.
 
+part proofs/statement
+
+import ./group { Group }
 import ./groups { Groups }
 import ./holding { Reading }
 import ./listing { Share }
 import ./peak { Amount, GroupPeak, Peak, Step, When }
+import ./proofs/lists { each_is_listed_once }
 import ./snapshot { Snapshot }
 
 // What a group held when the shared total peaked.
@@ -53,6 +57,21 @@ pub fn of(groups: Groups, peak: Peak, start: When, end: When) -> Statement {
 
   var parts = Map<Text, Snapshot>(), own_peaks = Map<Text, OwnPeak>()
   for group, members in groups.by_name {
+    invariant parts.values().sum(shares => shares.total)
+        + _rest.entry_list().sum(entry => entry.value.total_at_shared_peak(peak.when.step))
+      == peak.amount
+    invariant own_peaks.values().sum(own => own.shares.total)
+        + _rest.entry_list().sum(entry => entry.value.peak.amount)
+      == groups.by_name.values().sum(all => all.peak.amount)
+    invariant every name: Text {
+      is_done = groups.by_name.has(name) and not _rest.has(name)
+      if is_done {
+        is_copy_of(groups.group(name), parts.get(name), own_peaks.get(name), peak.when.step)
+      } else {
+        not parts.has(name) and not own_peaks.has(name)
+      }
+    }
+
     shares = Snapshot(members, :shared_peak(peak.when.step))
     if shares.total > 0 { parts[group] = shares }
     own_peaks[group] = OwnPeak {
@@ -80,6 +99,14 @@ pub fn Statement.join(self, next: Statement) -> Statement fails NotAdjacent {
   // A tie keeps the earlier period's moment. What was carried into the later one can only tie.
   var own_peaks = @own_peaks
   for group, own in next.own_peaks {
+    invariant every name: Text {
+      is_higher = not _rest.has(name) and next.group_peak(name).amount > @group_peak(name).amount
+      identical(
+        own_peaks.get(name),
+        if is_higher { next.own_peaks.get(name) } else { @own_peaks.get(name) },
+      )
+    }
+
     if own.shares.total > @group_peak(group).amount { own_peaks[group] = own }
   }
 
@@ -110,11 +137,27 @@ pub fn Statement.shares_at_peak(self) -> List<Share> {
   }
 
   claim every group: Text {
-    result.filter(share => share.group == group).sum(share => share.amount) == @part_of(group)
+    result.sum(share => if share.group == group { share.amount } else { 0 }) == @part_of(group)
   }
 
   var all = List<Share>()
-  for group, shares in @parts { all.append(shares.listed(group)) }
+  for group, shares in @parts {
+    invariant all.sum(share => share.amount) + _rest.entry_list().sum(entry => entry.value.total)
+      == @peak.amount
+    invariant every share: Share {
+      is_held = share.amount > 0 and share.amount == @held_at_peak(share.group, share.owner)
+      all.count_of(share) == Int(is_held and not _rest.has(share.group))
+    }
+
+    invariant every name: Text {
+      held_by(all, name) == if _rest.has(name) { 0 } else { @part_of(name) }
+    }
+
+    listed = shares.listed(group)
+    proof all_count_for_their_group(listed, group)
+    all.append(listed)
+  }
+
   all.sort_by(share => (-share.amount, share.group[..], share.owner[..]))
   all
 }
@@ -143,6 +186,7 @@ pub fn Statement.parts_at_peak(self) -> List<GroupPart> {
 
   var rows = @parts.map((group, shares) => GroupPart { group, amount: shares.total })
   rows.sort_by(row => (-row.amount, row.group[..]))
+  proof each_is_listed_once(rows)
   rows
 }
 
@@ -154,6 +198,7 @@ pub fn Statement.group_peaks(self) -> List<GroupPeak> {
 
   var rows = @own_peaks.map((group, own) => GroupPeak { group, peak: own.peak() })
   rows.sort_by(row => (-row.peak.amount, row.group[..]))
+  proof each_is_listed_once(rows)
   rows
 }
 
@@ -162,6 +207,7 @@ pub fn Statement.saved_by_sharing(self) -> i128 {
   claim result == @sum_of_group_peaks() - @peak.amount
   claim result >= 0
 
+  proof parts_are_within_own_peaks(self)
   var separate = i128(0)
   for _, own in @own_peaks { separate += own.shares.total }
   separate - @peak.amount

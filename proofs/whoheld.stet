@@ -45,9 +45,30 @@ proof fn claims_hold_after_update(groups: Groups, peak: Peak, before: Tracker, n
   }
 }
 
-proof fn each_row_is_listed_once(rows: [GroupPeak]) {
-  require rows.all_distinct(row => row.group)
-  claim every row: GroupPeak { rows.count_of(row) == Int(rows.has(row)) }
+// At the start of a period, everyone's shares are what they hold, which a close doesn't change.
+proof fn claims_hold_after_close(groups: Groups, before: Groups, start: When) {
+  require carry.is_carried(groups, before, start)
+  claim groups.total_at_shared_peak(start.step) == groups.total()
+  claim groups.is_settled(start.step + 1, start.step)
+  claim every group: Text {
+    groups.group(group).total_at_shared_peak(start.step) == groups.group(group).total
+  } by {
+    owners.sums_at_latest_step(groups.group(group).owners, start.step)
+  }
 
-  if rows.size > 0 { each_row_is_listed_once(rows[..rows.size - 1]) }
+  claim every group: Text, owner: Text {
+    groups.held(group, owner) == before.held(group, owner)
+  } by {
+    owners.one_is_within_sum(before.group(group).owners, owner, :now)
+  }
+
+  prove every group: Text {
+    groups.group(group).total_at_shared_peak(start.step) == groups.group(group).total
+  } by {
+    owners.sums_at_latest_step(groups.group(group).owners, start.step)
+  }
+
+  prove every _, members in groups.by_name {
+    members.total_at_shared_peak(start.step) == members.total
+  }
 }

@@ -18,7 +18,7 @@ proof fn one_group_adds_up(shares: [Share], name: Str, members: Group, reading: 
   sum_same(shares, share => share.amount, share => members.owners.amount_of(share.owner, reading))
 }
 
-proof fn no_share_is_repeated(shares: [Share]) {
+pub proof fn no_share_is_repeated(shares: [Share]) {
   require every share: Share { shares.count_of(share) <= 1 }
   claim shares.all_distinct(share => share)
 

@@ -1,0 +1,45 @@
+// What a statement keeps of a group, and why its sums agree.
+
+part of statement
+
+spec fn is_copy_of(members: Group, shares: Snapshot?, own: OwnPeak?, shared_peak: Step) -> Bool {
+  (shares is none or 0 < (shares?.total else 0) <= members.peak.amount)
+    and own is some(kept)
+    and kept.peak() == members.peak
+    and every owner: Text {
+      (shares?.held(owner) else 0) == members.amount(owner, :shared_peak(shared_peak))
+        and kept.shares.held(owner) == members.amount(owner, members.own_peak())
+    }
+}
+
+spec fn held_by(shares: [Share], group: Str) -> Int {
+  shares.sum(share => if share.group == group { share.amount } else { 0 })
+}
+
+proof fn all_count_for_their_group(shares: [Share], group: Str) {
+  require every share in shares { share.group == group }
+  claim every name: Text {
+    held_by(shares, name) == if name == group { shares.sum(share => share.amount) } else { 0 }
+  }
+}
+
+proof fn parts_are_within_own_peaks(statement: Statement) {
+  claim statement.peak.amount <= statement.sum_of_group_peaks()
+
+  sum_of_named_peaks(statement.own_peaks, statement.parts.keys())
+  prove statement.peak.amount
+    <= statement.parts.entry_list().sum(entry => peak_in(statement.own_peaks, entry.key))
+}
+
+spec fn peak_in(peaks: Map<Text, OwnPeak>, name: Str) -> Int {
+  peaks.get(name)?.shares.total else 0
+}
+
+proof fn sum_of_named_peaks(peaks: Map<Text, OwnPeak>, names: [Text]) {
+  require names.all_distinct(name => name)
+  claim names.sum(name => peak_in(peaks, name))
+    == peaks.entry_list()
+      .sum(entry => if names.has(entry.key) { entry.value.shares.total } else { 0 })
+
+  if names.size > 0 { sum_of_named_peaks(peaks, names[..names.size - 1]) }
+}
