@@ -1,12 +1,13 @@
 // The rules about a whole history, in terms of a list that has a copy of every moment. This file is
 // only here for its proofs, and the package's users can't import it.
 
-import ./whoheld { Change, Tracker }
+import ./whoheld { Change, Peak, Statement, Tracker }
 
-pub type Update = single(Change) | batch(List<Change>)
+pub type Update = single(Change) | batch(List<Change>) | close
 
 // Returns the tracker as it was at each step.
 pub fn replay(updates: [(Update, Moment?)], group: Str) -> List<Tracker> {
+  claim result.last() is some(latest) and result.size == latest.step + 1
   claim result.last() is some(latest) and remembers_the_peak(latest, result)
   claim result.last() is some(latest) and remembers_the_peak_of(group, latest, result)
 
@@ -26,11 +27,31 @@ pub fn replay(updates: [(Update, Moment?)], group: Str) -> List<Tracker> {
   history
 }
 
+// Returns the last period's statement, closed or so far, and the tracker as it was at each step.
+pub fn last_statement(
+  updates: [(Update, Moment?)],
+  group: Str,
+  is_closing: Bool,
+) -> (Statement, List<Tracker>) {
+  claim shows_the_peak(result.0, result.1) and shows_the_peak_of(group, result.0, result.1)
+
+  var history = replay(updates, group)
+  var tracker = history[history.size - 1]
+  if not is_closing { return (tracker.statement_so_far(), history) }
+  statement = tracker.close_period()
+  history.push(tracker)
+  (statement, history)
+}
+
 fn is_accepted(edit tracker: Tracker, update: Update, time: Moment?) -> Bool {
-  claim if result {
-    tracker.follows(old tracker, if update is :single(:release(..)) { none } else { time })
-  } else {
+  claim if not result {
     identical(tracker, old tracker)
+  } else if update is :close {
+    tracker.step == old tracker.step + 1
+      and tracker.period_start.step == tracker.step
+      and tracker.has_just_started()
+  } else {
+    tracker.follows(old tracker, if update is :single(:release(..)) { none } else { time })
   }
 
   {
@@ -38,6 +59,7 @@ fn is_accepted(edit tracker: Tracker, update: Update, time: Moment?) -> Bool {
       :single(:gain(group, owner, amount)) => tracker.gain(group, owner, amount, time)
       :single(:release(group, owner, amount)) => tracker.release(group, owner, amount)
       :batch(changes) => tracker.apply(changes, time)
+      :close => _ = tracker.close_period(time)
     }
   } catch _ {
     return false
@@ -46,27 +68,55 @@ fn is_accepted(edit tracker: Tracker, update: Update, time: Moment?) -> Bool {
   true
 }
 
-// No moment was higher than the peak, no earlier one was as high, and the shares are that moment's.
+// The peak is the period's, and the shares are that moment's.
 spec fn remembers_the_peak(tracker: Tracker, history: [Tracker]) -> Bool {
-  step = tracker.peak.when.step
-  step < history.size
-    and history[step].total == tracker.peak.amount
-    and (every i in 0..history.size { history[i].total <= tracker.peak.amount })
-    and (every i in 0..step { history[i].total < tracker.peak.amount })
-    and every group: Text, owner: Text {
-      tracker.held_at_peak(group, owner) == history[step].held(group, owner)
-    }
+  is_the_peak(tracker.peak, history, tracker.period_start.step) and every group: Text, owner: Text {
+    tracker.held_at_peak(group, owner) == history[tracker.peak.when.step].held(group, owner)
+  }
 }
 
 // The same, for one group's own peak.
 spec fn remembers_the_peak_of(group: Str, tracker: Tracker, history: [Tracker]) -> Bool {
-  peak = tracker.group_peak(group)
-  step = peak.when.step
-  step < history.size
-    and history[step].group_total(group) == peak.amount
-    and (every i in 0..history.size { history[i].group_total(group) <= peak.amount })
-    and (every i in 0..step { history[i].group_total(group) < peak.amount })
-    and every owner: Text {
-      tracker.held_at_group_peak(group, owner) == history[step].held(group, owner)
+  (peak, start) = (tracker.group_peak(group), tracker.period_start.step)
+  is_the_peak_of(group, peak, history, start) and every owner: Text {
+    tracker.held_at_group_peak(group, owner) == history[step_of(peak, start)].held(group, owner)
+  }
+}
+
+// The same two rules, for a statement that ends at the history's last step.
+spec fn shows_the_peak(statement: Statement, history: [Tracker]) -> Bool {
+  history.size == statement.end.step + 1
+    and is_the_peak(statement.peak, history, statement.start.step)
+    and every group: Text, owner: Text {
+      statement.held_at_peak(group, owner) == history[statement.peak.when.step].held(group, owner)
     }
+}
+
+spec fn shows_the_peak_of(group: Str, statement: Statement, history: [Tracker]) -> Bool {
+  (peak, start) = (statement.group_peak(group), statement.start.step)
+  is_the_peak_of(group, peak, history, start) and every owner: Text {
+    statement.held_at_group_peak(group, owner) == history[step_of(peak, start)].held(group, owner)
+  }
+}
+
+// From the step `start` on, no moment was higher than the peak, and no earlier one was as high.
+spec fn is_the_peak(peak: Peak, history: [Tracker], start: Int) -> Bool {
+  step = peak.when.step
+  0 <= start <= step < history.size
+    and history[step].total == peak.amount
+    and (every i in start..history.size { history[i].total <= peak.amount })
+    and every i in start..step { history[i].total < peak.amount }
+}
+
+spec fn is_the_peak_of(group: Str, peak: Peak, history: [Tracker], start: Int) -> Bool {
+  step = step_of(peak, start)
+  0 <= start <= step < history.size
+    and history[step].group_total(group) == peak.amount
+    and (every i in start..history.size { history[i].group_total(group) <= peak.amount })
+    and every i in start..step { history[i].group_total(group) < peak.amount }
+}
+
+// A group that has held nothing in the period reads as never used, at step 0.
+spec fn step_of(group_peak: Peak, start: Int) -> Int {
+  if group_peak == Peak {} { start } else { group_peak.when.step }
 }

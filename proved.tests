@@ -26,3 +26,12 @@ test "a release ignores its time, and a refusal adds no moment" {
   history = replay([(gain, time), (release, time), (release, time), (gain, time)], "a")
   expect history.map(tracker => tracker.total) == [0, 2, 0, 2]
 }
+
+test "a close adds a moment, and the last statement starts there" {
+  gain = Update.single(:gain("a", "b", 2))
+  is_closing = each(false, true)
+  (statement, history) =
+    last_statement([(gain, none), (:close, none), (gain, none)], "a", is_closing)
+  expect history[..4].map(tracker => tracker.total) == [0, 2, 2, 4]
+  expect statement.start.step == 2 and statement.end.step == 3 + Int(is_closing)
+}
