@@ -1,7 +1,7 @@
 // The rules about a whole history, in terms of a list that has a copy of every moment. This file is
 // only here for its proofs, and the package's users can't import it.
 
-import ./whoheld { Change, Peak, Statement, Tracker }
+import ./whoheld { Change, NotAdjacent, Peak, Statement, Tracker, same_holdings_have_same_totals }
 
 pub type Update = single(Change) | batch(List<Change>) | close
 
@@ -43,7 +43,54 @@ pub fn last_statement(
   (statement, history)
 }
 
+// Gives two copies of a tracker the same updates, but one gets an empty batch in place of each
+// close. Returns the other's statements, joined, and the statement of that one long period.
+pub fn joined_and_long(
+  tracker: Tracker,
+  updates: [(Update, Moment?)],
+  is_closing: Bool,
+  end_time: Moment?,
+) -> (Statement, Statement) fails NotAdjacent {
+  claim succeeds and says_the_same(result.0, result.1)
+
+  var daily = copy tracker, long = copy tracker, past: Statement? = none
+  for (update, time) in updates {
+    invariant daily.step == long.step and daily.holds_the_same_as(long)
+    invariant is_split_into(long, past, daily)
+
+    if update is :close {
+      past = extended(past, daily.close_period(time))
+      _ = is_accepted(edit long, :batch([]), time)
+    } else {
+      _ = is_accepted(edit daily, update, time)
+      _ = is_accepted(edit long, update, time)
+    }
+
+    proof same_holdings_have_same_totals(daily, long)
+  }
+
+  if is_closing {
+    return (extended(past, daily.close_period(end_time)), long.close_period(end_time))
+  }
+
+  (extended(past, daily.statement_so_far()), long.statement_so_far())
+}
+
+fn extended(past: Statement?, next: Statement) -> Statement fails NotAdjacent {
+  if past is some(first) { first.join(next) } else { next }
+}
+
+pub fn joined_both_ways(a: Statement, b: Statement, c: Statement) -> (Statement, Statement)
+    fails NotAdjacent {
+  claim succeeds == (a.end.step == b.start.step and b.end.step == c.start.step)
+  claim if succeeds { says_the_same(result.0, result.1) }
+
+  (a.join(b).join(c), a.join(b.join(c)))
+}
+
 fn is_accepted(edit tracker: Tracker, update: Update, time: Moment?) -> Bool {
+  claim result == can_make(old tracker, update)
+  claim if result { has_made(tracker, old tracker, update) }
   claim if not result {
     identical(tracker, old tracker)
   } else if update is :close {
@@ -66,6 +113,64 @@ fn is_accepted(edit tracker: Tracker, update: Update, time: Moment?) -> Bool {
   }
 
   true
+}
+
+spec fn can_make(tracker: Tracker, update: Update) -> Bool {
+  match update {
+    :single(:gain(_, _, amount)) => tracker.total + amount <= Int.max_value()
+    :single(:release(group, owner, amount)) => amount <= tracker.held(group, owner)
+    :batch(changes) => tracker.can_accept(changes)
+    :close => true
+  }
+}
+
+spec fn has_made(tracker: Tracker, before: Tracker, update: Update) -> Bool {
+  match update {
+    :single(:gain(group, owner, amount)) => tracker.differs_by(before, group, owner, amount)
+    :single(:release(group, owner, amount)) => tracker.differs_by(before, group, owner, -amount)
+    :batch(changes) => tracker.differs_by_batch(before, changes)
+    :close => tracker.holds_the_same_as(before)
+  }
+}
+
+// The same start and end, the same peaks at the same steps and times, and the same shares of each.
+spec fn says_the_same(a: Statement, b: Statement) -> Bool {
+  a.start == b.start
+    and a.end == b.end
+    and a.has_peak_of(b)
+    and every group: Text { a.has_group_peak_of(b, group) }
+}
+
+// Each of the long period's peaks is the closed periods' one, unless the open period's is higher.
+spec fn is_split_into(long: Tracker, past: Statement?, daily: Tracker) -> Bool {
+  long.period_start == (past?.start else daily.period_start)
+    and (past?.end else daily.period_start) == daily.period_start
+    and peak_is_split(long, past, daily)
+    and every group: Text { group_peak_is_split(group, long, past, daily) }
+}
+
+spec fn peak_is_split(long: Tracker, past: Statement?, daily: Tracker) -> Bool {
+  if past is some(closed) and closed.peak.amount >= daily.peak.amount {
+    long.peak == closed.peak and every group: Text, owner: Text {
+      long.held_at_peak(group, owner) == closed.held_at_peak(group, owner)
+    }
+  } else {
+    long.peak == daily.peak and every group: Text, owner: Text {
+      long.held_at_peak(group, owner) == daily.held_at_peak(group, owner)
+    }
+  }
+}
+
+spec fn group_peak_is_split(group: Str, long: Tracker, past: Statement?, daily: Tracker) -> Bool {
+  if past is some(closed) and closed.group_peak(group).amount >= daily.group_peak(group).amount {
+    long.group_peak(group) == closed.group_peak(group) and every owner: Text {
+      long.held_at_group_peak(group, owner) == closed.held_at_group_peak(group, owner)
+    }
+  } else {
+    long.group_peak(group) == daily.group_peak(group) and every owner: Text {
+      long.held_at_group_peak(group, owner) == daily.held_at_group_peak(group, owner)
+    }
+  }
 }
 
 // The peak is the period's, and the shares are that moment's.

@@ -35,3 +35,12 @@ test "a close adds a moment, and the last statement starts there" {
   expect history[..4].map(tracker => tracker.total) == [0, 2, 2, 4]
   expect statement.start.step == 2 and statement.end.step == 3 + Int(is_closing)
 }
+
+test "the joined statement and the long one both cover every update" {
+  gain = Update.single(:gain("a", "b", 2))
+  updates: List<(Update, Moment?)> = [(gain, none), (:close, none), (gain, none), (:close, none)]
+  is_closing = each(false, true)
+  (joined, long) = joined_and_long(Tracker(), updates, is_closing, none)
+  expect joined == long and long.start.step == 0 and long.end.step == 4 + Int(is_closing)
+  expect long.peak.amount == 4
+}

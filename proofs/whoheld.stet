@@ -72,3 +72,11 @@ proof fn claims_hold_after_close(groups: Groups, before: Groups, start: When) {
     members.total_at_shared_peak(start.step) == members.total
   }
 }
+
+// A group's total depends only on what its owners hold, and not on how they came to hold it.
+pub proof fn same_holdings_have_same_totals(a: Tracker, b: Tracker) {
+  require every group: Text, owner: Text { a.held(group, owner) == b.held(group, owner) }
+  claim every group: Text { a.group_total(group) == b.group_total(group) } by {
+    owners.sums_differ(a.groups.group(group).owners, :now, b.groups.group(group).owners, :now, "")
+  }
+}
