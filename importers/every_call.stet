@@ -1,4 +1,4 @@
-// Uses every call in README.md's table.
+// Uses every call in README.md's first table.
 
 import whoheld { Tracker }
 

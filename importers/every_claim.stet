@@ -3,10 +3,11 @@
 
 must only panic explicitly
 
-import whoheld { Amount, Change, GroupPeak, Peak, Share, Tracker }
+import whoheld { Amount, Change, GroupPeak, Peak, Share, Tracker, When }
 
 fn new() -> Tracker {
   claim result.total == 0 and result.step == 0 and result.peak == Peak {}
+  claim result.period_start == When {}
   claim every group: Text {
     result.group_total(group) == 0 and result.group_peak(group) == Peak {}
   }

@@ -4,21 +4,31 @@
 set -eu
 . importers/helpers.sh
 
-sed -nE 's/^pub (simd |inline )*fn Tracker\.([a-z0-9_]+)\(([^)]*).*/\2(\3)/p' whoheld.stet | sed -E '
+# Prints the name and parameters of each of a type's public methods in a file, after a prefix.
+methods() {
+  sed -nE "s/^pub (simd |inline )*fn $1\.([a-z0-9_]+)\(([^)]*).*/$3\2(\3)/p" "$2"
+}
+
+{
+  methods Tracker whoheld.stet ""
+  methods Statement core/statement.stet "statement_so_far()."
+} | sed -E '
   /^new\(/d
   s/\((edit )?self(, )?/(/
   s/group: Str/"web"/
   s/owner: Str/"cache"/
   s/amount: Amount/0/
   s/changes: \[Change\]/[:gain("web", "cache", 30)]/
-  s/, time: Moment\? = none//' > "$work/calls"
-test -s "$work/calls"
+  s/next: Statement/tracker.statement_so_far()/
+  s/(, )?time: Moment\? = none//' > "$work/calls"
+grep -q '^gain(' "$work/calls"
+grep -q '\.join(' "$work/calls"
 
 new_program
 
 # The first program only makes a tracker and reads a field.
 { echo peak; cat "$work/calls"; } | while read -r call; do
-  program="$work/${call%%(*}.stet"
+  program="$work/$(echo "$call" | sed 's/()\./_/; s/(.*//').stet"
   cat > "$program" <<END
 import whoheld { Tracker }
 

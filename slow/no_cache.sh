@@ -7,3 +7,4 @@ set -eu
 new_program
 passes stet prove deps --fresh
 ships "$package/importers/every_claim.stet" --fresh
+ships "$package/importers/every_period_claim.stet" --fresh
