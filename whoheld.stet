@@ -28,10 +28,12 @@ pub type When = peaks.When
 pub type Peak = peaks.Peak
 pub type Change = batch.Change  // :gain(group, owner, amount) or :release(group, owner, amount)
 pub type Share = listing.Share
-pub type GroupPeak = peaks.GroupPeak
 pub type GroupPart = statements.GroupPart
 pub type Statement = statements.Statement
 pub type NotAdjacent = statements.NotAdjacent
+
+// A program that saves one of these records where it's declared, so it mustn't move.
+pub data GroupPeak { group: Text, peak: Peak }
 
 pub type Tracker {
   groups: Groups,

@@ -10,8 +10,6 @@ pub data When { step: Step = 0, time: Moment? = none }
 
 pub data Peak { amount: Amount = 0, when: When = When {} }
 
-pub data GroupPeak { group: Text, peak: Peak }
-
 // Takes a new total into account. A tie keeps the earlier moment.
 pub inline fn Peak.observe(edit self, total: Amount, now: When) {
   claim @amount == max(old @amount, total)

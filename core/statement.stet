@@ -2,11 +2,12 @@
 
 part proofs/statement
 
+import ../whoheld { GroupPeak }
 import ./group { Group }
 import ./groups { Groups }
 import ./holding { Reading }
 import ./listing { Share }
-import ./peak { Amount, GroupPeak, Peak, Step, When }
+import ./peak { Amount, Peak, Step, When }
 import ./proofs/lists { each_is_listed_once }
 import ./snapshot { Snapshot }
 
