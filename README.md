@@ -1,7 +1,8 @@
 # whoheld
 A Stet package that tracks a total which many owners share, such as memory, connections or floor
 space, and remembers who held it at its highest moment. It copies nothing at a new record: an
-owner's old amount is saved only when it first changes afterward.
+owner's old amount is saved only when it first changes afterward. For peaks by the day or the month,
+close each period and keep its statement.
 
 Add it to your project with `stet add PATH/TO/THIS/FOLDER local/whoheld`. That takes about a
 minute the first time, since it proves that the package only panics on purpose. Your program can then
@@ -48,28 +49,87 @@ demo/main.stet is a longer example, with times and a refusal. Build it with
 | `group_peaks()` | Each group's own peak, highest first. |
 | `saved_by_sharing()` | The sum of the groups' peaks, less the shared peak. |
 
+The peaks, shares and saving are those of the open period, which is all time if you never close one.
+
 - Groups and owners need no registering. To compare owners' own peaks, give each its own group.
 - An `Amount` is an Int that isn't negative. A negative one panics, so check a number from outside
   with `Amount.of(n)`.
-- Each accepted call is one `step`, counted from 1. If you pass a `time`, a peak keeps that too. It's
+- Each accepted update is one `step`, counted from 1. If you pass a `time`, a peak keeps that too. It's
   only a label, so changes that are simultaneous have to go in one batch.
 - A refused call fails with `:not_held`, which says who was short and by how much, or with
   `:total_too_large` if the total wouldn't fit in an Int.
 
 Two things matter if your program has a `must` line:
-- Code that makes updates can't be under `must not panic`, because of the limit on steps below.
+- Code that makes updates or closes a period can't be under `must not panic`, because of the limit on
+  steps below. Nor can code that asks a tracker for a list of shares or a statement, since Stet won't
+  use the package's claims to rule out the checks in those.
 - Under `must only panic explicitly`, Stet won't use the package's claims to rule out one of your own
   run-time checks, such as that `peak.amount - total` is an `Amount`. Write
   `Amount.of(n) else panic("why")` there, or `proved require` in place of a `require`.
 
+## Periods and statements
+```stet
+import local/whoheld { Statement, Tracker }
+
+fn main() {
+  var memory = Tracker()
+  memory.gain("web", "cache", 30)
+  memory.gain("jobs", "backup", 50)
+  memory.release("jobs", "backup", 50)
+  monday = memory.close_period()
+
+  memory.gain("web", "cache", 40)  // It still has Monday's 30.
+  tuesday = memory.close_period()
+
+  show("Monday", monday)
+  show("Tuesday", tuesday)
+  show("Both", monday.join(tuesday))
+}
+
+fn show(title: Str, statement: Statement) {
+  Console.print("{title}: peak {statement.peak.amount}, saved {statement.saved_by_sharing()}")
+  for row in statement.parts_at_peak() { Console.print("  {row.group} held {row.amount}") }
+}
+```
+```text
+Monday: peak 80, saved 0
+  jobs held 50
+  web held 30
+Tuesday: peak 70, saved 0
+  web held 70
+Both: peak 80, saved 40
+  jobs held 50
+  web held 30
+```
+
+| Call | What it does |
+|-|-|
+| `tracker.close_period(time?)` | Ends the open period, as one step, and returns its statement. |
+| `tracker.statement_so_far()` | A statement of the open period, up to the current step. It changes nothing. |
+| `tracker.period_start` | When the open period started. |
+| `statement.start`, `statement.end` | Each is a `step` and any `time`. A statement so far ends with no time. |
+| `statement.parts_at_peak()` | Each group's part of the shared peak, largest first, without zeros. |
+| `statement.join(next)` | The statement that one long period would have given. It can be joined again. |
+
+- A statement also has the reports in the first table, from `peak` down, in the same orders. Nothing
+  changes it, and two can be compared with `==`.
+- Closing changes nobody's holdings. The next period starts at that step and time, and so do its
+  peaks, with what's held as their shares. A group that holds nothing then reads as never used.
+- A join fails with `NotAdjacent { first_ends, second_starts }` unless the second statement starts at
+  the step where the first ends. That's all that it checks, so **it can't tell statements from
+  different trackers apart.** If their steps happen to meet, the result means nothing.
+
 ## Cost
 A gain or a release takes constant time (amortized), and a batch takes time in proportion to its
-size. A breakdown visits the owners and sorts them.
+size. A breakdown visits the owners and sorts them, and so do closing and taking a statement. A
+statement has its own copy of each peak's shares, and a join copies those that it keeps. Reading one
+owner's share from a statement takes constant time.
 
 Owners who hold nothing and have no share in a peak are forgotten, at once or when their group next
-runs out of room. So memory doesn't grow as owners come and go, but each group may keep the room
-that its largest crowd needed. A group that has ever held anything is kept for good, at about 350
-bytes, since its peak is part of the answer.
+runs out of room. So memory doesn't grow as owners come and go, but within a period each group may
+keep the room that its largest crowd needed. A group that has held anything is kept until the period
+is closed, at about 350 bytes, since its peak is part of the answer. Closing forgets the owners and
+groups that hold nothing, and leaves the tracker as small as a new one with the same holdings.
 
 Updates are fastest for names of up to 16 bytes and owners who hold less than 2^32, and in a large
 group such an owner takes about 50 bytes. Longer names and larger amounts work too, but are kept in
@@ -85,25 +145,35 @@ shared machine where a cache miss takes 170 ns:
 
 The whole program peaks at 34 MB. To time your own machine, build with
 `stet build bench/day.stet -o tmp/day`, and run `tmp/day`. bench/main.stet times each kind of call,
-for a number of owners that you give it.
+for a number of owners that you give it. bench/crowds.stet closes a period with two million shares,
+which takes about 0.3 s.
 
 ## What's proved
 These are proved of the code that the public calls run, for any names and amounts. The claims are in
-whoheld.stet and proved.stet.
-- After any series of updates, the peak is the highest total that there has been, at the earliest
-  step that reached it, and each owner's share is what it held at that step. The same goes for each
-  group's own peak. A record keeps the time that its update was given.
+whoheld.stet, core/statement.stet and proved.stet.
+- After any series of updates and closes, the peak is the period's highest total, counting what was
+  carried in, at the earliest step that reached it, and each owner's share is what it held at that
+  step. The same goes for each group's own peak, and for the period's statement, closed or so far. A
+  record keeps the time that its update or close was given.
 - A breakdown lists just the owners who held something then, once each, and adds up exactly to its
-  peak.
+  peak. That goes for a tracker's and for any statement's.
+- A statement's parts list just the groups that held some of the peak, once each. Each part is the sum
+  of its owners' shares, and the parts add up exactly to the peak.
+- Closing is one step, and changes nobody's holdings. Its statement runs from the period's start to
+  that step and time, where the next period starts.
+- A tracker's statements, joined in order, have the same start, end, peaks and shares as one long
+  period with an empty batch in place of each close inside it. For any three statements, it makes no
+  difference to those which pair is joined first.
+- A join is refused exactly when the steps don't meet, and gives both.
 - An update changes each owner's amount by its gains less its releases, and changes nobody else's. A
   batch's peaks, and whether it's accepted, depend only on its end result.
 - An update is refused exactly when it would leave an owner with less than nothing, or the total too
   large for an Int. It then changes nothing.
 - A refusal's reason is true: the owner that it names is short by just that much, and
   `:total_too_large` is only given if nobody is short.
-- `group_peaks` has the peak of each group that ever held anything, once each. The saving is their
+- `group_peaks` has the peak of each group that held anything in the period, once each. The saving is their
   sum less the shared peak, and is never negative.
-- A group that has never held anything isn't kept, even if an update named it.
+- A group that has held nothing in the open period isn't kept, even if an update named it.
 - A new tracker holds nothing, and all its peaks are 0.
 - No sum overflows and no index is out of range, apart from the checks that are named below.
 
@@ -115,7 +185,7 @@ The proofs take the claims of Stet's own library as given, such as those of Map 
 about calls that return, and put no limit on time or memory.
 
 ## What's checked at run time
-- An update panics if the tracker has already accepted 2^56 of them.
+- An update or a close panics if the tracker has already counted 2^56 steps.
 - Five additions keep a check for overflow, which no real run could reach. Two count a table's
   owners and arrivals, and three add up a batch in 128 bits.
 
@@ -124,11 +194,13 @@ about calls that return, and put no limit on time or memory.
 - That updates stay cheap with 100,000 owners or groups, even if their names are long or all have
   one hash, and every gain sets a record (tests/scale.tests). That catches an update which visits
   every owner, and not a small slowdown. The times above are measured by hand.
-- That memory doesn't grow as owners come and go (tests/memory.tests).
+- That memory doesn't grow as owners come and go, and that closing gives it back (tests/memory.tests).
+  Those tests don't see a list's spare capacity, so real memory is measured by hand.
+- That `==` holds between a joined statement and the long period's.
 - That a program which imports the package can be proved and released. Such a program proves the
   package's claims again, by stricter rules, so `stet prove` here doesn't show that.
-  `stet test --scripts` ships the example above and the programs in importers/, one of which rests on
-  the claims of every update and report. After changing a claim or a proof, also run
+  `stet test --scripts` ships the examples above and the programs in importers/, two of which rest on
+  the claims of updates, reports and statements. After changing a claim or a proof, also run
   slow/each_call.sh, which ships each call alone, and slow/no_cache.sh, from this folder.
 
 The tests also compare the package with a model that copies every moment, and with the plain version

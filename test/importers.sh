@@ -3,16 +3,22 @@
 set -eu
 . importers/helpers.sh
 
-# Prints the lines of README.md's block in this language.
+# Prints the lines of one of README.md's blocks, given its language and its number among those.
 readme_block() {
-  sed -n "/^\`\`\`$1\$/,/^\`\`\`\$/p" "$package/README.md" | sed '1d;$d'
+  awk -v language="$1" -v wanted="$2" '
+    $0 == "```" { is_inside = 0 }
+    is_inside { print }
+    $0 == "```" language { is_inside = (++seen == wanted) }
+  ' "$package/README.md"
 }
 
 new_program
 
-readme_block stet > "$work/readme.stet"
-ships "$work/readme.stet"
-readme_block text | printed
+for example in 1 2; do
+  readme_block stet $example > "$work/readme.stet"
+  ships "$work/readme.stet"
+  readme_block text $example | printed
+done
 
 ships "$package/importers/gain_and_release.stet"
 echo 10 | printed
