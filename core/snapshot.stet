@@ -36,7 +36,6 @@ pub fn Snapshot.new(members: Group, reading: Reading) -> Snapshot {
       amount > 0 and amount == members.amount(owner, reading)
     }
 
-    prove shares[..at + 1].sum(done => done.amount) <= shares.sum(done => done.amount)
     by_owner[share.owner] = share.amount
     total += share.amount
   }

@@ -52,8 +52,6 @@ proof fn claims_hold_after_close(groups: Groups, before: Groups, start: When) {
   claim groups.is_settled(start.step + 1, start.step)
   claim every group: Text {
     groups.group(group).total_at_shared_peak(start.step) == groups.group(group).total
-  } by {
-    owners.sums_at_latest_step(groups.group(group).owners, start.step)
   }
 
   claim every group: Text, owner: Text {

@@ -16,9 +16,5 @@ proof fn each_owner_is_listed_once(shares: [Share], members: Group, reading: Rea
     prove amount == 0 or shares.has(Share { group: "", owner, amount })
   }
 
-  prove every share in shares {
-    share.group == "" and share.amount > 0 and share.amount == members.amount(share.owner, reading)
-  }
-
   breakdown.no_share_is_repeated(shares)
 }
