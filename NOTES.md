@@ -3,6 +3,9 @@
 ## Open questions about the spec
 1. Does "a value to keep" mean that a statement has to outlast its program? Today it's kept in
    memory, and has no saved form. Nor has a tracker, whose steps a later statement has to continue.
+2. Is a further limit on `must not panic` accepted too? Code under it can't ask a tracker for a list
+   of shares, which was already so but wasn't in README.md, or for a statement. It can read and join
+   statements that it's given.
 
 ## Rules that must always hold
 1. The breakdown shows what each owner really held at the period's highest moment, whatever happened
@@ -16,8 +19,9 @@
 7. An update stays cheap, however many owners there are, whatever their names, and however often the
    record is broken.
 8. A program that imports the package can be proved and released with the ordinary commands,
-   whichever calls it uses, and with no change to its copy of the package. The owner accepts the two
-   limits that README.md gives for programs which restrict panics.
+   whichever calls it uses, and with no change to its copy of the package. The owner accepts two
+   limits: a program can't make updates under `must not panic`, and under `must only panic explicitly`
+   it can't use the package's claims to rule out its own checks.
 9. Everything that README.md calls proved stays proved, of the code that the public calls run.
 10. A statement shows who really held its period's highest total, at the earliest moment that reached
     it, counting what was carried in. The owners' shares add up exactly to that peak, and so do the

@@ -129,7 +129,7 @@ Owners who hold nothing and have no share in a peak are forgotten, at once or wh
 runs out of room. So memory doesn't grow as owners come and go, but within a period each group may
 keep the room that its largest crowd needed. A group that has held anything is kept until the period
 is closed, at about 350 bytes, since its peak is part of the answer. Closing forgets the owners and
-groups that hold nothing, and leaves the tracker as small as a new one with the same holdings.
+groups that hold nothing, and leaves the tracker about as small as a new one with the same holdings.
 
 Updates are fastest for names of up to 16 bytes and owners who hold less than 2^32, and in a large
 group such an owner takes about 50 bytes. Longer names and larger amounts work too, but are kept in

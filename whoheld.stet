@@ -32,7 +32,7 @@ pub type GroupPart = statements.GroupPart
 pub type Statement = statements.Statement
 pub type NotAdjacent = statements.NotAdjacent
 
-// A program that saves one of these records where it's declared, so it mustn't move.
+// This has to stay in this module, which is named in the layout of any program that has saved one.
 pub data GroupPeak { group: Text, peak: Peak }
 
 pub type Tracker {
