@@ -1,11 +1,13 @@
 # Notes
 
 ## Open questions about the spec
-1. Does "a value to keep" mean that a statement has to outlast its program? Today it's kept in
-   memory, and has no saved form. Nor has a tracker, whose steps a later statement has to continue.
-2. Is a further limit on `must not panic` accepted too? Code under it can't ask a tracker for a list
-   of shares, which was already so but wasn't in README.md, or for a statement. It can read and join
-   statements that it's given.
+1. In larger units, should the rows add up to the peak, or each be the nearest whole unit? They can't
+   always do both: in units of 1,000, three owners of 400 have a peak of 1, and each rounds to 0.
+   Rules 2 and 10 outrank the ticket, so today they add up. In just the lists where the nearest
+   figures wouldn't, as few rows as possible are rounded the other way.
+2. In larger units, should a group's part also be the sum of its owners' rounded shares? Today it
+   needn't be, since that would move figures that are nearest and already add up. If web's owners hold
+   1,400 each and those of jobs 1,600 each, the shares are 1, 1, 2 and 2, and both parts are 3.
 
 ## Rules that must always hold
 1. The breakdown shows what each owner really held at the period's highest moment, whatever happened
@@ -19,15 +21,19 @@
 7. An update stays cheap, however many owners there are, whatever their names, and however often the
    record is broken.
 8. A program that imports the package can be proved and released with the ordinary commands,
-   whichever calls it uses, and with no change to its copy of the package. The owner accepts two
-   limits: a program can't make updates under `must not panic`, and under `must only panic explicitly`
-   it can't use the package's claims to rule out its own checks.
+   whichever calls it uses, and with no change to its copy of the package. The owner accepts three
+   limits: under `must not panic` a program can't make updates, or ask a tracker for a list of shares
+   or a statement, and under `must only panic explicitly` it can't use the package's claims to rule
+   out its own checks.
 9. Everything that README.md calls proved stays proved, of the code that the public calls run.
 10. A statement shows who really held its period's highest total, at the earliest moment that reached
     it, counting what was carried in. The owners' shares add up exactly to that peak, and so do the
     groups' parts.
 11. Closing never changes what anyone holds.
 12. Joined statements say exactly what one long period would have said, however they're bracketed.
+13. In larger units, no figure is a whole unit or more away from the exact amount that it stands for.
+    A row that's left out counts as 0.
+14. Asking for larger units changes nothing, and every exact report reads as before.
 
 ## Other rules
 - Groups have one level: a group holds no other groups, and an owner is in one group.
@@ -48,3 +54,6 @@
 - If a batch leaves several owners short, the refusal names one: the first listed, in the first
   listed group that has any. Each is listed by its first change, even if that's a gain. A shortfall
   is reported ahead of a total that's too large.
+- In larger units, the peak is always the nearest whole unit, and a half goes up. The shares and the
+  parts are each rounded as one list: the rows with the largest remainders go up, until the list adds
+  up to the peak. Of rows with equal remainders, the one that's earlier in the exact list goes first.

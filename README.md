@@ -118,6 +118,7 @@ Both: peak 80, saved 40
 - A join fails with `NotAdjacent { first_ends, second_starts }` unless the second statement starts at
   the step where the first ends. That's all that it checks, so **it can't tell statements from
   different trackers apart.** If their steps happen to meet, the result means nothing.
+- Statements and trackers are kept in memory and have no saved form, so neither outlasts its program.
 
 ## Cost
 A gain or a release takes constant time (amortized), and a batch takes time in proportion to its
