@@ -21,6 +21,7 @@ import ./core/owners
 import ./core/peak as peaks
 import ./core/proofs/lists { each_is_listed_once }
 import ./core/statement as statements
+import ./core/units
 
 pub type Amount = peaks.Amount
 pub type Step = peaks.Step
@@ -31,6 +32,8 @@ pub type Share = listing.Share
 pub type GroupPart = statements.GroupPart
 pub type Statement = statements.Statement
 pub type NotAdjacent = statements.NotAdjacent
+pub type Unit = units.Unit
+pub type InUnits = statements.InUnits
 
 // This has to stay in this module, which is named in the layout of any program that has saved one.
 pub data GroupPeak { group: Text, peak: Peak }

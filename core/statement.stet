@@ -10,9 +10,13 @@ import ./listing { Share }
 import ./peak { Amount, Peak, Step, When }
 import ./proofs/lists { each_is_listed_once }
 import ./snapshot { Snapshot }
+import ./units { Unit }
 
 // What a group held when the shared total peaked.
 pub data GroupPart { group: Text, amount: Amount }
+
+// The shared peak and who held it, with every amount as a whole number of some unit.
+pub data InUnits { peak: Amount, shares: List<Share>, parts: List<GroupPart> }
 
 data OwnPeak { when: When, shares: Snapshot }
 
@@ -189,6 +193,30 @@ pub fn Statement.parts_at_peak(self) -> List<GroupPart> {
   rows.sort_by(row => (-row.amount, row.group[..]))
   proof each_is_listed_once(rows)
   rows
+}
+
+// The shared peak, its shares and its parts, in whole units. Each figure is the nearest, unless its
+// list wouldn't then add up to the peak. Rows keep their order, and any that come to 0 are dropped.
+pub fn Statement.in_units(self, unit: Unit) -> InUnits {
+  InUnits {
+    peak: units.nearest(@peak.amount, unit),
+    shares: shares_in_units(@shares_at_peak(), @peak.amount, unit),
+    parts: parts_in_units(@parts_at_peak(), @peak.amount, unit),
+  }
+}
+
+fn shares_in_units(take shares: List<Share>, peak: Amount, unit: Unit) -> List<Share> {
+  figures = units.apportion(shares.map(share => share.amount), peak, unit)
+  for at, figure in figures { shares[at].amount = figure }
+  shares.retain(share => share.amount > 0)
+  shares
+}
+
+fn parts_in_units(take parts: List<GroupPart>, peak: Amount, unit: Unit) -> List<GroupPart> {
+  figures = units.apportion(parts.map(part => part.amount), peak, unit)
+  for at, figure in figures { parts[at].amount = figure }
+  parts.retain(part => part.amount > 0)
+  parts
 }
 
 // The own peak of each group that held anything, with the highest first.

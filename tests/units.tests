@@ -1,0 +1,81 @@
+// Statements in larger units, as a user sees them.
+
+import whoheld { InUnits, Peak, Statement, Tracker, Unit, When }
+
+fn shown(report: InUnits) -> Text {
+  shares = report.shares.map(share => "{share.owner} {share.amount}").join(", ")
+  parts = report.parts.map(row => "{row.group} {row.amount}").join(", ")
+  "{report.peak} [{shares}] [{parts}]"
+}
+
+fn holding(gains: [(Str, Str, Int)]) -> Statement {
+  var tracker = Tracker()
+  for (group, owner, amount) in gains { tracker.gain(group, owner, amount) }
+  tracker.statement_so_far()
+}
+
+fn after_first_day() -> (Tracker, Statement) {
+  var tracker = Tracker()
+  tracker.gain("web", "cache", 30_200)
+  tracker.gain("web", "api", 24_900)
+  tracker.gain("jobs", "backup", 50_100)
+  tracker.release("jobs", "backup", 50_100)
+  day = tracker.close_period()
+  (tracker, day)
+}
+
+test "a closed statement reads in any unit, and a unit of 1 gives the exact figures" {
+  (_, day) = after_first_day()
+  expect shown(day.in_units(1000)) == "105 [backup 50, cache 30, api 25] [web 55, jobs 50]"
+  expect shown(day.in_units(1))
+    == "105200 [backup 50100, cache 30200, api 24900] [web 55100, jobs 50100]"
+  expect shown(day.in_units(1_000_000)) == "0 [] []"
+}
+
+test "a joined statement reads in units, and its exact reports stay as they were" {
+  var (tracker, day) = after_first_day()
+  tracker.gain("web", "cache", 60_000)
+  both = day.join(tracker.statement_so_far())
+  expect shown(both.in_units(1000)) == "115 [cache 90, api 25] [web 115]"
+  expect both.peak == Peak { amount: 115_100, when: When { step: 6 } }
+  expect both == day.join(tracker.statement_so_far())
+}
+
+test "a half goes up" {
+  statement = holding([("web", "cache", 2500), ("web", "api", 1000)])
+  expect shown(statement.in_units(1000)) == "4 [cache 3, api 1] [web 4]"
+}
+
+test "rows keep their exact order, and those that come to 0 are left out" {
+  statement = holding([("web", "api", 1900), ("web", "cache", 2100), ("jobs", "backup", 300)])
+  expect shown(statement.in_units(1000)) == "4 [cache 2, api 2] [web 4]"
+}
+
+test "the largest amount reads in small units and in the largest" {
+  most = Int.max_value()
+  statement = holding([("web", "cache", most)])
+  (unit, figure) = each((1, most), (2, 4611686018427387904), (most, 1))
+  expect shown(statement.in_units(unit)) == "{figure} [cache {figure}] [web {figure}]"
+}
+
+test "a statement with no updates has a peak of 0, and no rows" {
+  expect shown(holding([]).in_units(1000)) == "0 [] []"
+}
+
+test "a unit can't be below 1" { expect Unit.of(each(0, -1, Int.min_value())) is none }
+
+test "rows that would each round down still add up to the peak" {
+  statement = holding([("web", "cache", 400), ("jobs", "backup", 400), ("db", "index", 400)])
+  expect shown(statement.in_units(1000)) == "1 [index 1] [db 1]"
+}
+
+test "rows that would each round up still add up to the peak" {
+  statement = holding([("web", "cache", 1500), ("jobs", "backup", 2500)])
+  expect shown(statement.in_units(1000)) == "4 [backup 3, cache 1] [jobs 3, web 1]"
+}
+
+test "nearest figures that add up are kept, even if a part then isn't the sum of its shares" {
+  statement =
+    holding([("web", "a", 1400), ("web", "b", 1400), ("jobs", "c", 1600), ("jobs", "d", 1600)])
+  expect shown(statement.in_units(1000)) == "6 [c 2, d 2, a 1, b 1] [jobs 3, web 3]"
+}
