@@ -131,6 +131,39 @@ fn expect_statement(statement: Statement, model: Model, end: When) {
   expect statement.saved_by_sharing() == rows.sum(row => row.peak.amount) - peak.amount
   expect statement.group_peaks()
     == rows.filter(row => row.peak.amount > 0).sorted_by(row => (-row.peak.amount, row.group[..]))
+  for unit in 1..=4 { expect_units(statement, unit) }
+}
+
+fn nearest(amount: Int, unit: Int) -> Int { Int((2 * i128(amount) + unit) / (2 * i128(unit))) }
+
+// Starts from the nearest figures. While they don't add up, it moves the one that's furthest off in
+// that direction: the first such row if it goes up, and the last if it goes down.
+fn figures_for(amounts: [Int], unit: Int) -> List<Int> {
+  var figures = amounts.map(amount => nearest(amount, unit))
+  loop {
+    gap = nearest(amounts.sum(), unit) - figures.sum()
+    if gap == 0 { return figures }
+    errors = List.filled_by(amounts.size, at => (i128(figures[at]) * unit - amounts[at], at))
+    (_, furthest) = (if gap > 0 { errors.min() } else { errors.max() }) else panic("there are rows")
+    figures[furthest] += gap.sign()
+  }
+}
+
+fn expect_units(statement: Statement, unit: Int) {
+  (shares, parts) = (statement.shares_at_peak(), statement.parts_at_peak())
+  for_shares = figures_for(shares.map(share => Int(share.amount)), unit)
+  for_parts = figures_for(parts.map(row => Int(row.amount)), unit)
+
+  report = statement.in_units(unit)
+  expect report.peak == nearest(statement.peak.amount, unit)
+  expect report.shares
+    == List
+      .filled_by(shares.size, at => Share { ..shares[at], amount: for_shares[at] })
+      .filter(share => share.amount > 0)
+  expect report.parts
+    == List
+      .filled_by(parts.size, at => GroupPart { ..parts[at], amount: for_parts[at] })
+      .filter(row => row.amount > 0)
 }
 
 fn close_both(edit tracker: Tracker, edit model: Model) -> Statement {
@@ -218,4 +251,19 @@ test "each period, and each run of them joined, agrees with the model" (seed: u6
       expect_statement(joined, model.between(first.start.step, last.end.step), last.end)
     }
   }
+}
+
+test "larger units agree with the model, for amounts and units of every size" (seed: u64) {
+  var rng = random.new(seed), tracker = Tracker()
+  (owners, most) = (1 + rng.below(40), Int.max_value() >> rng.below(62))
+  for owner in 0..owners {
+    tracker.gain("{rng.below(6)}", "{owner}", rng.below(max(most / owners, 2)))
+  }
+
+  statement = tracker.statement_so_far()
+  for shift in 0..12 {
+    expect_units(statement, 1 + rng.below(max(most >> shift, 1)))
+  }
+
+  for unit in [1, 2, Int.max_value()] { expect_units(statement, unit) }
 }
