@@ -3,6 +3,7 @@
 part proofs/statement
 
 import ../whoheld { GroupPeak }
+import ./breakdown
 import ./group { Group }
 import ./groups { Groups }
 import ./holding { Reading }
@@ -10,7 +11,7 @@ import ./listing { Share }
 import ./peak { Amount, Peak, Step, When }
 import ./proofs/lists { each_is_listed_once }
 import ./snapshot { Snapshot }
-import ./units { Unit }
+import ./units { Unit, is_near, rounded }
 
 // What a group held when the shared total peaked.
 pub data GroupPart { group: Text, amount: Amount }
@@ -198,25 +199,97 @@ pub fn Statement.parts_at_peak(self) -> List<GroupPart> {
 // The shared peak, its shares and its parts, in whole units. Each figure is the nearest, unless its
 // list wouldn't then add up to the peak. Rows keep their order, and any that come to 0 are dropped.
 pub fn Statement.in_units(self, unit: Unit) -> InUnits {
+  claim result.peak == rounded(@peak.amount, unit) and is_near(result.peak, @peak.amount, unit)
+  claim result.shares.sum(share => share.amount) == result.peak
+  claim result.parts.sum(row => row.amount) == result.peak
+  claim @has_shares_near(result.shares, unit) and @has_parts_near(result.parts, unit)
+  claim if @shares_at_peak().sum(share => rounded(share.amount, unit)) == result.peak {
+    @has_nearest_shares(result.shares, unit)
+  }
+
+  claim if @parts_at_peak().sum(row => rounded(row.amount, unit)) == result.peak {
+    @has_nearest_parts(result.parts, unit)
+  }
+
   InUnits {
     peak: units.nearest(@peak.amount, unit),
-    shares: shares_in_units(@shares_at_peak(), @peak.amount, unit),
-    parts: parts_in_units(@parts_at_peak(), @peak.amount, unit),
+    shares: @shares_in_units(unit),
+    parts: @parts_in_units(unit),
   }
 }
 
-fn shares_in_units(take shares: List<Share>, peak: Amount, unit: Unit) -> List<Share> {
-  figures = units.apportion(shares.map(share => share.amount), peak, unit)
-  for at, figure in figures { shares[at].amount = figure }
+fn Statement.shares_in_units(self, unit: Unit) -> List<Share> {
+  claim result.sum(share => share.amount) == rounded(@peak.amount, unit)
+  claim @has_shares_near(result, unit)
+  claim if @shares_at_peak().sum(share => rounded(share.amount, unit))
+      == rounded(@peak.amount, unit) {
+    @has_nearest_shares(result, unit)
+  }
+
+  var shares = @shares_at_peak()
+  spec exact = shares
+  proof breakdown.no_share_is_repeated(exact)
+  prove exact.all_distinct(share => (share.group, share.owner))
+  var figures = shares.map(share => share.amount)
+  units.apportion(edit figures, @peak.amount, unit)
+  for at, figure in figures {
+    invariant shares.size == exact.size
+    invariant every i, share in shares {
+      share.group == exact[i].group
+        and share.owner == exact[i].owner
+        and (i >= at or share.amount == figures[i])
+    }
+
+    shares[at].amount = figure
+  }
+
+  prove shares.map(share => share.amount) == figures
+  prove every share in exact { share.amount == @held_at_peak(share.group, share.owner) }
+  prove every group: Text, owner: Text {
+    @held_at_peak(group, owner) < unit or any share in shares {
+      share.group == group and share.owner == owner and share.amount > 0
+    }
+  } by {
+    amount = @held_at_peak(group, owner)
+    prove amount == 0 or exact.has(Share { group, owner, amount })
+  }
+
   shares.retain(share => share.amount > 0)
   shares
 }
 
-fn parts_in_units(take parts: List<GroupPart>, peak: Amount, unit: Unit) -> List<GroupPart> {
-  figures = units.apportion(parts.map(part => part.amount), peak, unit)
-  for at, figure in figures { parts[at].amount = figure }
-  parts.retain(part => part.amount > 0)
-  parts
+fn Statement.parts_in_units(self, unit: Unit) -> List<GroupPart> {
+  claim result.sum(row => row.amount) == rounded(@peak.amount, unit)
+  claim @has_parts_near(result, unit)
+  claim if @parts_at_peak().sum(row => rounded(row.amount, unit)) == rounded(@peak.amount, unit) {
+    @has_nearest_parts(result, unit)
+  }
+
+  var rows = @parts_at_peak()
+  spec exact = rows
+  prove exact.all_distinct(row => row.group)
+  var figures = rows.map(row => row.amount)
+  units.apportion(edit figures, @peak.amount, unit)
+  for at, figure in figures {
+    invariant rows.size == exact.size
+    invariant every i, row in rows {
+      row.group == exact[i].group and (i >= at or row.amount == figures[i])
+    }
+
+    rows[at].amount = figure
+  }
+
+  prove rows.map(row => row.amount) == figures
+  prove every row in exact { row.amount == @part_of(row.group) }
+  prove every group: Text {
+    @part_of(group) < unit or any row in rows { row.group == group and row.amount > 0 }
+  } by {
+    amount = @parts.get(group)?.total else 0
+    prove amount == 0 or exact.has(GroupPart { group, amount })
+  }
+
+  rows.retain(row => row.amount > 0)
+  rows
 }
 
 // The own peak of each group that held anything, with the highest first.
@@ -244,6 +317,40 @@ pub fn Statement.saved_by_sharing(self) -> i128 {
 
 // What a group's owners held in all when the shared total peaked.
 pub spec fn Statement.part_of(self, group: Str) -> Int { @parts.get(group)?.total else 0 }
+
+// No owner is listed twice, or with 0. Each figure is less than a unit from that owner's exact
+// share, and so an owner is only left out if it held less than a unit.
+pub spec fn Statement.has_shares_near(self, shares: [Share], unit: Unit) -> Bool {
+  shares.all_distinct(share => (share.group, share.owner))
+    and (every share in shares {
+      share.amount > 0 and is_near(share.amount, @held_at_peak(share.group, share.owner), unit)
+    })
+    and every group: Text, owner: Text {
+      @held_at_peak(group, owner) < unit
+        or any share in shares { share.group == group and share.owner == owner }
+    }
+}
+
+// The same, for the groups' parts.
+pub spec fn Statement.has_parts_near(self, rows: [GroupPart], unit: Unit) -> Bool {
+  rows.all_distinct(row => row.group)
+    and (every row in rows {
+      row.amount > 0 and is_near(row.amount, @part_of(row.group), unit)
+    })
+    and every group: Text {
+      @part_of(group) < unit or any row in rows { row.group == group }
+    }
+}
+
+pub spec fn Statement.has_nearest_shares(self, shares: [Share], unit: Unit) -> Bool {
+  every share in shares {
+    share.amount == rounded(@held_at_peak(share.group, share.owner), unit)
+  }
+}
+
+pub spec fn Statement.has_nearest_parts(self, rows: [GroupPart], unit: Unit) -> Bool {
+  every row in rows { row.amount == rounded(@part_of(row.group), unit) }
+}
 
 pub spec fn Statement.sum_of_group_peaks(self) -> Int {
   @own_peaks.values().sum(own => own.shares.total)

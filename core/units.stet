@@ -1,28 +1,69 @@
 // Turns exact amounts into whole numbers of a larger unit.
 
+part proofs/units
+
 import ./peak { Amount }
 
 pub type Unit = Int where it >= 1
 
 // The nearest whole number of units. A half goes up.
 pub fn nearest(amount: Amount, unit: Unit) -> Amount {
+  claim result == rounded(amount, unit) and is_near(result, amount, unit)
+
   left_over = amount % unit
   if left_over < unit - left_over { amount / unit } else { amount.ceil_div(unit) }
 }
 
-// Rounds each amount down or up, so that they add up to the nearest figure for their total. Those
-// with the largest remainders go up, and the earlier of two with the same. If the amounts' own
-// nearest figures add up, that gives just those.
-pub fn apportion(amounts: [Amount], total: Amount, unit: Unit) -> List<Amount> {
-  var figures: List<Amount> = amounts.map(amount => amount / unit)
-  var missing = i128(nearest(total, unit))
-  for figure in figures { missing -= figure }
-
-  var order = List.filled_by(amounts.size, at => at)
-  order.sort_by_int(at => -(amounts[at] % unit))
-  for rank, at in order {
-    if rank < missing { figures[at] = amounts[at].ceil_div(unit) }
+// Rounds each amount down or up, so that they add up to the nearest figure for their total. If the
+// amounts' own nearest figures add up, that gives just those.
+//
+// This edits a slice, and never goes by a sorted position, so that no index needs a claim to be in
+// range. Otherwise code under `must not panic` couldn't call it.
+pub fn apportion(edit amounts: [Amount], total: Amount, unit: Unit) {
+  spec exact = old amounts
+  proved require total == amounts.sum()
+  claim amounts.sum() == rounded(total, unit)
+  claim every at, figure in amounts { is_near(figure, exact[at], unit) }
+  claim if exact.sum(amount => rounded(amount, unit)) == rounded(total, unit) {
+    every at, figure in amounts { figure == rounded(exact[at], unit) }
   }
 
-  figures
+  var missing = i128(nearest(total, unit))
+  for amount in amounts { missing -= amount / unit }
+
+  turns = List.filled_by(amounts.size, at => turn_of(amounts[at], at, unit))
+  queue = turns.sorted()
+  var last_up: Turn? = none
+  for rank, turn in queue {
+    invariant last_up == queue.get(min(rank, missing) - 1)
+
+    if rank < missing { last_up = turn }
+  }
+
+  proof largest_remainders_suffice(exact, unit, turns, queue, missing)
+  for at, edit amount in amounts {
+    invariant every i in 0..at {
+      amounts[i] == exact[i] / unit + Int(goes_up(turns[i], last_up))
+    }
+
+    invariant every i in at..amounts.size { amounts[i] == exact[i] }
+
+    amount = if goes_up(turns[at], last_up) { amount.ceil_div(unit) } else { amount / unit }
+  }
+
+  proof each_adds_one(amounts, exact, unit, turns, last_up)
+}
+
+// An amount's place in the queue to be rounded up: by the largest remainder, and then the earliest.
+type Turn = (Int, Int)
+
+fn turn_of(amount: Amount, at: Int, unit: Unit) -> Turn { (-(amount % unit), at) }
+fn goes_up(turn: Turn, last_up: Turn?) -> Bool { last_up is some(last) and turn <= last }
+
+// What `nearest` returns, in exact arithmetic.
+pub spec fn rounded(amount: Int, unit: Unit) -> Int { (2 * amount + unit) / (2 * unit) }
+
+// The figure is less than a whole unit away from the amount.
+pub spec fn is_near(figure: Int, amount: Int, unit: Unit) -> Bool {
+  amount - unit < figure * unit < amount + unit
 }

@@ -7,7 +7,10 @@ test "the nearest figure takes a half up, whatever the sizes" {
   expect nearest(most / 2, most) == 0 and nearest(most / 2 + 1, most) == 1
 }
 
-fn in_thousands(amounts: [Amount]) -> List<Amount> { apportion(amounts, amounts.sum(), 1000) }
+fn in_thousands(take amounts: List<Amount>) -> List<Amount> {
+  apportion(edit amounts, amounts.sum(), 1000)
+  amounts
+}
 
 test "nearest figures that add up are kept" {
   expect in_thousands([2500, 1000]) == [3, 1] and in_thousands([]) == []
