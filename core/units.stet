@@ -43,12 +43,13 @@ pub fn apportion(edit amounts: [Amount], total: Amount, unit: Unit) {
   proof largest_remainders_suffice(exact, unit, turns, queue, missing)
   for at, edit amount in amounts {
     invariant every i in 0..at {
-      amounts[i] == exact[i] / unit + Int(goes_up(turns[i], last_up))
+      amounts[i] == exact[i] / unit + Int(is_reached(turns[i], last_up))
     }
 
     invariant every i in at..amounts.size { amounts[i] == exact[i] }
 
-    amount = if goes_up(turns[at], last_up) { amount.ceil_div(unit) } else { amount / unit }
+    goes_up = last_up is some(last) and turns[at] <= last
+    amount = if goes_up { amount.ceil_div(unit) } else { amount / unit }
   }
 
   proof each_adds_one(amounts, exact, unit, turns, last_up)
@@ -58,7 +59,6 @@ pub fn apportion(edit amounts: [Amount], total: Amount, unit: Unit) {
 type Turn = (Int, Int)
 
 fn turn_of(amount: Amount, at: Int, unit: Unit) -> Turn { (-(amount % unit), at) }
-fn goes_up(turn: Turn, last_up: Turn?) -> Bool { last_up is some(last) and turn <= last }
 
 // What `nearest` returns, in exact arithmetic.
 pub spec fn rounded(amount: Int, unit: Unit) -> Int { (2 * amount + unit) / (2 * unit) }

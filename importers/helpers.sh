@@ -23,13 +23,18 @@ new_program() {
   passes stet add "$package" local/whoheld
 }
 
-# Proves and releases the program in a file, and runs it, with its output in $work/printed. The
-# programs in this project write `import whoheld`, so that they're checked along with it. Any
+# Prints a file as a user would write it. The programs in this project write `import whoheld`, so
+# that they're checked along with it.
+as_imported() {
+  sed 's|^import whoheld|import local/whoheld|' "$1"
+}
+
+# Proves and releases the program in a file, and runs it, with its output in $work/printed. Any
 # arguments after the file are for `stet prove`.
 ships() {
   echo "${1##*/}"
   rm -rf out proofs  # A new program has no saved proofs.
-  sed 's|^import whoheld|import local/whoheld|' "$1" > src/main.stet
+  as_imported "$1" > src/main.stet
   shift
   passes stet prove "$@"
   passes stet release

@@ -18,6 +18,7 @@ methods() {
   s/group: Str/"web"/
   s/owner: Str/"cache"/
   s/amount: Amount/0/
+  s/unit: Unit/1000/
   s/changes: \[Change\]/[:gain("web", "cache", 30)]/
   s/next: Statement/tracker.statement_so_far()/
   s/(, )?time: Moment\? = none//' > "$work/calls"

@@ -9,6 +9,8 @@ spec fn is_queue(queue: [Turn], turns: [Turn], amounts: [Amount], unit: Unit) ->
     and queue.sorted((a, b) => a < b)
 }
 
+spec fn is_reached(turn: Turn, last_up: Turn?) -> Bool { last_up is some(last) and turn <= last }
+
 proof fn largest_remainders_suffice(
   amounts: [Amount],
   unit: Unit,
@@ -22,14 +24,14 @@ proof fn largest_remainders_suffice(
   require missing == rounded(amounts.sum(), unit) - amounts.sum(amount => amount / unit)
 
   claim 0 <= missing <= amounts.size
-  claim turns.count(turn => goes_up(turn, last_up)) == missing
+  claim turns.count(turn => is_reached(turn, last_up)) == missing
   claim every at, turn in turns {
-    if goes_up(turn, last_up) { amounts[at] % unit > 0 }
+    if is_reached(turn, last_up) { amounts[at] % unit > 0 }
   }
 
   claim if amounts.sum(amount => rounded(amount, unit)) == rounded(amounts.sum(), unit) {
     every at, amount in amounts {
-      rounded(amount, unit) == amount / unit + Int(goes_up(turns[at], last_up))
+      rounded(amount, unit) == amount / unit + Int(is_reached(turns[at], last_up))
     }
   }
 
@@ -38,8 +40,8 @@ proof fn largest_remainders_suffice(
   prove 0 <= missing <= amounts.count(amount => amount % unit >= 1)
   prove turns.all_distinct(turn => turn)
   prove queue.all_distinct(turn => turn)
-  prove every rank, turn in queue { goes_up(turn, last_up) == (rank < missing) }
-  prove queue.count(turn => goes_up(turn, last_up)) == missing
+  prove every rank, turn in queue { is_reached(turn, last_up) == (rank < missing) }
+  prove queue.count(turn => is_reached(turn, last_up)) == missing
   at_least_come_first(amounts, unit, turns, queue, 1)
   at_least_come_first(amounts, unit, turns, queue, half)
   prove every amount in amounts {
@@ -61,11 +63,11 @@ proof fn each_adds_one(
 ) {
   require figures.size == amounts.size and turns.size == amounts.size
   require every at, figure in figures {
-    figure == amounts[at] / unit + Int(goes_up(turns[at], last_up))
+    figure == amounts[at] / unit + Int(is_reached(turns[at], last_up))
   }
 
   claim figures.sum()
-    == amounts.sum(amount => amount / unit) + turns.count(turn => goes_up(turn, last_up))
+    == amounts.sum(amount => amount / unit) + turns.count(turn => is_reached(turn, last_up))
 
   last = figures.size - 1
   if last >= 0 {
