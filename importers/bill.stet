@@ -1,6 +1,5 @@
-// Reads statements in larger units with no way to panic, for in_units.stet.
-
-must not panic
+// Reads statements in larger units, for in_units.stet. The scripts put this under `must not panic`.
+// That line can't be here, since inside this project it would cover the whole package.
 
 import whoheld { InUnits, NotAdjacent, Statement, Unit }
 

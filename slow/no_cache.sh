@@ -8,5 +8,5 @@ new_program
 passes stet prove deps --fresh
 ships "$package/importers/every_claim.stet" --fresh
 ships "$package/importers/every_period_claim.stet" --fresh
-as_imported "$package/importers/bill.stet" > src/bill.stet
+{ echo "must not panic"; as_imported "$package/importers/bill.stet"; } > src/bill.stet
 ships "$package/importers/in_units.stet" --fresh

@@ -4,7 +4,7 @@ set -eu
 . importers/helpers.sh
 
 new_program
-as_imported "$package/importers/bill.stet" > src/bill.stet
+{ echo "must not panic"; as_imported "$package/importers/bill.stet"; } > src/bill.stet
 ships "$package/importers/in_units.stet"
 printed <<'END'
 peak 3
