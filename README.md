@@ -120,11 +120,45 @@ Both: peak 80, saved 40
   different trackers apart.** If their steps happen to meet, the result means nothing.
 - Statements and trackers are kept in memory and have no saved form, so neither outlasts its program.
 
+## Larger units
+```stet
+import local/whoheld { Tracker }
+
+fn main() {
+  var memory = Tracker()
+  memory.gain("web", "cache", 30_400)
+  memory.gain("web", "api", 24_900)
+  memory.gain("jobs", "backup", 50_300)
+
+  report = memory.close_period().in_units(1000)
+  Console.print("peak {report.peak} kB")
+  for share in report.shares { Console.print("  {share.owner} held {share.amount}") }
+  for row in report.parts { Console.print("  all of {row.group} held {row.amount}") }
+}
+```
+```text
+peak 106 kB
+  backup held 50
+  cache held 31
+  api held 25
+  all of web held 56
+  all of jobs held 50
+```
+`statement.in_units(unit)` works on any statement, and returns an `InUnits`. A `Unit` is an Int that's
+at least 1. A smaller one panics, so check a number from outside with `Unit.of(n)`.
+
+- Amounts are rounded to the nearest whole unit, and a half goes up. But **the shares always add up
+  to the peak, and so do the parts.** If a list's nearest figures wouldn't, the rows that are closest to
+  a half are rounded the other way, as cache's 30.4 is above. So equal amounts can get different
+  figures, and then the earlier row has the higher one.
+- The two lists are rounded separately, so a part needn't be the sum of its owners' figures.
+- Rows keep the order of the exact lists, and those that come to 0 are left out.
+
 ## Cost
 A gain or a release takes constant time (amortized), and a batch takes time in proportion to its
-size. A breakdown visits the owners and sorts them, and so do closing and taking a statement. A
-statement has its own copy of each peak's shares, and a join copies those that it keeps. Reading one
-owner's share from a statement takes constant time.
+size. A breakdown visits the owners and sorts them, and so do closing, taking a statement and
+reading one in larger units. A statement has its own copy of each peak's shares, and a join copies
+those that it keeps. Reading one owner's share from a statement takes constant time.
 
 Owners who hold nothing and have no share in a peak are forgotten, at once or when their group next
 runs out of room. So memory doesn't grow as owners come and go, but within a period each group may
@@ -147,7 +181,7 @@ shared machine where a cache miss takes 170 ns:
 The whole program peaks at 34 MB. To time your own machine, build with
 `stet build bench/day.stet -o tmp/day`, and run `tmp/day`. bench/main.stet times each kind of call,
 for a number of owners that you give it. bench/crowds.stet closes a period with two million shares,
-which takes about 0.3 s.
+which takes about 0.3 s, and bench/units.stet reads that many in larger units, in about the same time.
 
 ## What's proved
 These are proved of the code that the public calls run, for any names and amounts. The claims are in
@@ -156,10 +190,14 @@ whoheld.stet, core/statement.stet and proved.stet.
   carried in, at the earliest step that reached it, and each owner's share is what it held at that
   step. The same goes for each group's own peak, and for the period's statement, closed or so far. A
   record keeps the time that its update or close was given.
-- A breakdown lists just the owners who held something then, once each, and adds up exactly to its
+- An exact breakdown lists just the owners who held something then, once each, and adds up exactly to its
   peak. That goes for a tracker's and for any statement's.
-- A statement's parts list just the groups that held some of the peak, once each. Each part is the sum
-  of its owners' shares, and the parts add up exactly to the peak.
+- A statement's exact parts list just the groups that held some of the peak, once each. Each part is the
+  sum of its owners' shares, and the parts add up exactly to the peak.
+- In larger units, the peak is the nearest figure, with a half going up. The shares add up exactly to
+  it, and so do the parts. Every figure is less than a unit from its exact amount, and a row is only
+  left out if that's less than a unit. No row is repeated or 0. If a list's nearest figures add up to the
+  peak, its rows have just those.
 - Closing is one step, and changes nobody's holdings. Its statement runs from the period's start to
   that step and time, where the next period starts.
 - A tracker's statements, joined in order, have the same start, end, peaks and shares as one long
@@ -192,6 +230,7 @@ about calls that return, and put no limit on time or memory.
 
 ## What's only tested
 - The order of the lists, which owner a refusal names if several are short, and a refusal's wording.
+- In larger units, which rows are rounded the other way when the nearest figures don't add up.
 - That updates stay cheap with 100,000 owners or groups, even if their names are long or all have
   one hash, and every gain sets a record (tests/scale.tests). That catches an update which visits
   every owner, and not a small slowdown. The times above are measured by hand.
@@ -200,8 +239,8 @@ about calls that return, and put no limit on time or memory.
 - That `==` holds between a joined statement and the long period's.
 - That a program which imports the package can be proved and released. Such a program proves the
   package's claims again, by stricter rules, so `stet prove` here doesn't show that.
-  `stet test --scripts` ships the examples above and the programs in importers/, two of which rest on
-  the claims of updates, reports and statements. After changing a claim or a proof, also run
+  `stet test --scripts` ships the examples above and the programs in importers/, three of which rest on
+  the claims of updates, reports, statements and units. After changing a claim or a proof, also run
   slow/each_call.sh, which ships each call alone, and slow/no_cache.sh, from this folder.
 
 The tests also compare the package with a model that copies every moment, and with the plain version
