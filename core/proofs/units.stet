@@ -38,16 +38,12 @@ proof fn largest_remainders_suffice(
   half = unit - unit / 2
   total_is_between(amounts, unit)
   prove 0 <= missing <= amounts.count(amount => amount % unit >= 1)
-  prove turns.all_distinct(turn => turn)
-  prove queue.all_distinct(turn => turn)
   prove every rank, turn in queue { is_reached(turn, last_up) == (rank < missing) }
   prove queue.count(turn => is_reached(turn, last_up)) == missing
   at_least_come_first(amounts, unit, turns, queue, 1)
   at_least_come_first(amounts, unit, turns, queue, half)
   prove every amount in amounts {
     rounded(amount, unit) == amount / unit + Int(amount % unit >= half)
-  } by {
-    half_goes_up(amount, unit)
   }
 
   prove amounts.sum(amount => rounded(amount, unit))
@@ -73,10 +69,6 @@ proof fn each_adds_one(
   if last >= 0 {
     each_adds_one(figures[..last], amounts[..last], unit, turns[..last], last_up)
   }
-}
-
-proof fn half_goes_up(amount: Amount, unit: Unit) {
-  claim rounded(amount, unit) == amount / unit + Int(amount % unit >= unit - unit / 2)
 }
 
 // The total lies between that of rounding every amount down, and that of rounding every one up.
