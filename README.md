@@ -189,20 +189,21 @@ whoheld.stet, core/statement.stet and proved.stet.
 - After any series of updates and closes, the peak is the period's highest total, counting what was
   carried in, at the earliest step that reached it, and each owner's share is what it held at that
   step. The same goes for each group's own peak, and for the period's statement, closed or so far. A
-  record keeps the time that its update or close was given.
+  peak keeps the time that was given to the update or close that set it.
 - An exact breakdown lists just the owners who held something then, once each, and adds up exactly to its
   peak. That goes for a tracker's and for any statement's.
 - A statement's exact parts list just the groups that held some of the peak, once each. Each part is the
   sum of its owners' shares, and the parts add up exactly to the peak.
 - In larger units, the peak is the nearest figure, with a half going up. The shares add up exactly to
-  it, and so do the parts. Every figure is less than a unit from its exact amount, and a row is only
-  left out if that's less than a unit. No row is repeated or 0. If a list's nearest figures add up to the
-  peak, its rows have just those.
+  it, and so do the parts. Every figure is less than a unit from its exact amount, counting a row
+  that's left out as 0. No row is repeated or 0. Each figure is the nearest whenever a list's nearest
+  figures add up to the peak. Nothing ties the two lists together: with many owners, a group's part
+  can be far from the sum of its owners' figures.
 - Closing is one step, and changes nobody's holdings. Its statement runs from the period's start to
   that step and time, where the next period starts.
 - A tracker's statements, joined in order, have the same start, end, peaks and shares as one long
-  period with an empty batch in place of each close inside it. For any three statements, it makes no
-  difference to those which pair is joined first.
+  period with an empty batch in place of each close inside it. `a.join(b).join(c)` and
+  `a.join(b.join(c))` agree on all of those too.
 - A join is refused exactly when the steps don't meet, and gives both.
 - An update changes each owner's amount by its gains less its releases, and changes nobody else's. A
   batch's peaks, and whether it's accepted, depend only on its end result.
@@ -212,7 +213,7 @@ whoheld.stet, core/statement.stet and proved.stet.
   `:total_too_large` is only given if nobody is short.
 - `group_peaks` has the peak of each group that held anything in the period, once each. The saving is their
   sum less the shared peak, and is never negative.
-- A group that has held nothing in the open period isn't kept, even if an update named it.
+- A tracker doesn't store a group that has held nothing in the open period, even if an update named it.
 - A new tracker holds nothing, and all its peaks are 0.
 - No sum overflows and no index is out of range, apart from the checks that are named below.
 
