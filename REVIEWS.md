@@ -75,3 +75,76 @@ README.md or NOTES.md names each of these gaps, so I don't count them as bugs. E
    web/cache gains 30 and 50, and each is closed. The first's statement joins the second's next one, and
    shows a peak of 50 at step 2. You've accepted this already. It would happen every time with a memory
    tracker and a connection tracker that get the same number of updates.
+
+## 2027-01-09, of dd94db5
+One new bug: a package that's built on this one can't be published. I found no wrong answer. The code
+hasn't changed since the review above, so its bug is still open.
+
+### What I tried
+That review imported the package into a native command, so I tried other importers and builds, all from
+outside the project.
+- 354,000 random calls against a new model in Python, with up to 30,000 owners. They had long runs of
+  ties, batches of thousands of changes, closes, joins and units, amounts around 2^32, 2^53 and 2^63,
+  and names that sort differently in UTF-8 and UTF-16. Every list, order and refusal matched, in a plain,
+  `--dev`, `--min`, released, JavaScript and Wasm build, and through a Python wheel.
+- The time of updates, refusals, undone batches and small reports, with 1,000 owners and with 300,000,
+  natively and in JavaScript and Wasm. None grew in proportion to the owners.
+- Releasing a web page that keeps a tracker, and an HTTP server that does. With eight callers gaining,
+  releasing and closing at once, for 16,000 requests, the server's steps, total and shares all added up.
+- Libraries for other languages, and a Stet package on top of this one. That found the bug below.
+  Publishing whoheld itself works.
+
+I couldn't try `stet verify` or a phone app's model, which this copy of Stet lacks.
+
+### Bugs
+**1. A package that updates a tracker can't be published, and adding it to a program ends with NOT
+READY.**
+
+Input: run `stet new meter package empty`, and in that folder add whoheld as README.md says, and write:
+```stet
+// meter.stet
+pub module
+
+import local/whoheld { Refusal, Tracker }
+
+pub fn peak_of(size: u32) -> Int fails Refusal {
+  var memory = Tracker()
+  memory.gain("web", "cache", size)
+  memory.peak.amount
+}
+```
+Then run `stet publish ../site meter 1.0.0` there, or `stet add ../meter local/meter` in a new program.
+
+The right answer: both end with status 0. SPEC.md asks for a package that others import, and rule 8 in
+NOTES.md says that an importer ships with the ordinary commands, whichever calls it uses. meter.stet has
+no `must` line, so none of the accepted limits applies.
+
+What it did: `stet prove --thorough`, `stet prove deps` and `stet release` pass in meter. But
+`stet publish` fails with status 1, and 11 errors in whoheld's files:
+```text
+deps/local.whoheld/core/group.stet:54:3: error: unproved: This arithmetic may overflow, and `must only
+panic explicitly` covers it. This is in package `local/whoheld`. Its author needs to fix it.
+…
+Nothing was written. There's no grant that would allow this, so its users' builds would reject it.
+publish: FAILED.
+```
+`stet add` prints the same errors and ends with NOT READY and status 3, even if the program already has
+whoheld. It does install meter, and that program can then be proved and released, and prints 30.
+
+Each of `gain`, `release`, `apply`, `close_period` and `statement_so_far` stops `stet publish` alone. A
+package that only reads `peak`, `held`, `shares_at_peak`, `group_peaks` or `saved_by_sharing` can be
+published. So can one built on a small package of mine, which has the same `must` line and guards that
+need its claims.
+
+### For the owner to decide
+You could fairly accept these, so I don't count them as bugs. README.md mentions neither.
+1. **A library for Python, Rust or Go can't take or return most of the package's records.** In
+   meter.stet above, write `export fn`, and return `memory.peak` as a `Peak`. Then
+   `stet release --lib python meter.stet -o dist` fails with "Its result has Peak, which isn't pub, or is
+   in a private module", and so do `rust` and `go`. It passes for C, JavaScript and Wasm. Python also
+   refuses `Amount`, `When`, `Change`, `Share`, `GroupPeak`, `GroupPart`, `InUnits`, `Unit` and
+   `NotAdjacent`. An alias doesn't help, so the importer has to copy the figures into types of its own.
+2. **In `shared_state`, an update takes time in proportion to the owners.** Stet's guide recommends that
+   library for a server's state, and it copies a tracker at every change. With a million owners in 200
+   groups, 1,000 gains took 3.2 s there, against 0.2 ms on a plain tracker. With 100,000 they took 0.2 s.
+   The library does log a warning. My server kept its tracker in a `locked type` instead.
