@@ -14,13 +14,14 @@ passes() {
   fi
 }
 
-# Makes an empty program, goes to its folder, and adds the package as README.md says.
+# Makes an empty program, goes to its folder, and adds the package as README.md says. Given a
+# package's folder and its name, it adds that one instead.
 new_program() {
   cd "$work"
   passes stet new program tool
   cd program
   rm -r src/* test/*
-  passes stet add "$package" local/whoheld
+  passes stet add "${1:-$package}" "${2:-local/whoheld}"
 }
 
 # Prints a file as a user would write it. The programs in this project write `import whoheld`, so
@@ -44,4 +45,20 @@ ships() {
 # The last program has to have printed just what's on standard input.
 printed() {
   diff - "$work/printed"
+}
+
+# Makes an empty package named meter, goes to its folder, and adds this one as README.md says.
+new_package() {
+  cd "$work"
+  passes stet new meter package empty
+  cd meter
+  passes stet add "$package" local/whoheld
+}
+
+# Publishes meter, with the source in a file.
+publishes() {
+  echo "${1##*/}"
+  rm -rf "$work/site" proofs
+  { echo "pub module"; as_imported "$1"; } > meter.stet
+  passes stet publish "$work/site" meter 1.0.0
 }
