@@ -62,3 +62,41 @@ publishes() {
   { echo "pub module"; as_imported "$1"; } > meter.stet
   passes stet publish "$work/site" meter 1.0.0
 }
+
+# Prints the name and parameters of each of a type's public methods in a file, after a prefix.
+methods() {
+  sed -nE "s/^pub (simd |inline )*fn $1\.([a-z0-9_]+)\(([^)]*).*/$3\2(\3)/p" "$package/$2"
+}
+
+# Prints a call of each public method, on the variables `tracker` and `statement`. The calls come
+# from the signatures, so one that's added later is either covered or fails to compile.
+calls() {
+  {
+    methods Tracker whoheld.stet tracker.
+    methods Statement core/statement.stet statement.
+  } | sed -E '
+    /^tracker\.new\(/d
+    s/\((edit )?self(, )?/(/
+    s/group: Str/"web"/
+    s/owner: Str/"cache"/
+    s/amount: Amount/0/
+    s/unit: Unit/1000/
+    s/changes: \[Change\]/[:gain("web", "cache", 30)]/
+    s/next: Statement/next/
+    s/(, )?time: Moment\? = none//' > "$work/calls"
+  grep -q '^tracker\.gain(' "$work/calls"
+  grep -q '^statement\.join(' "$work/calls"
+  cat "$work/calls"
+}
+
+# Prints a module whose one function, `run`, makes the calls on standard input, and no others.
+module_calling() {
+  cat <<END
+import whoheld { NotAdjacent, Refusal, Statement, Tracker }
+
+pub fn run(edit tracker: Tracker, edit statement: Statement, next: Statement)
+    fails Refusal | NotAdjacent {
+$(sed 's/^/  _ = /')
+}
+END
+}
