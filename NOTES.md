@@ -20,11 +20,11 @@
 6. A group's peak is the most that it held in the period, whatever the other groups were doing.
 7. An update stays cheap, however many owners there are, whatever their names, and however often the
    record is broken.
-8. A program that imports the package can be proved and released with the ordinary commands,
-   whichever calls it uses, and with no change to its copy of the package. The owner accepts three
-   limits: under `must not panic` a program can't make updates, or ask a tracker for a list of shares
-   or a statement, and under `must only panic explicitly` it can't use the package's claims to rule
-   out its own checks.
+8. A program that imports the package can be proved and released, and a package that imports it can
+   be published and added, with the ordinary commands, whichever calls it uses, and with no change to
+   its copy of the package. The owner accepts three limits: under `must not panic` it can't make
+   updates, or ask a tracker for a list of shares or a statement, and under
+   `must only panic explicitly` it can't use the package's claims to rule out its own checks.
 9. Everything that README.md calls proved stays proved, of the code that the public calls run.
 10. A statement shows who really held its period's highest total, at the earliest moment that reached
     it, counting what was carried in. The owners' shares add up exactly to that peak, and so do the

@@ -4,9 +4,10 @@ space, and remembers who held it at its highest moment. It copies nothing at a n
 owner's old amount is saved only when it first changes afterward. For peaks by the day or the month,
 close each period and keep its statement.
 
-Add it to your project with `stet add PATH/TO/THIS/FOLDER local/whoheld`. That takes about a
-minute the first time, since it proves that the package only panics on purpose. Your program can then
-be proved and released as usual, and its own claims can rest on the package's.
+Add it to your project with `stet add PATH/TO/THIS/FOLDER local/whoheld`. Your program can then be
+proved and released as usual, or your package published, and its own claims can rest on this one's.
+`stet add` counts some fifty unproved guards, because it doesn't use the claims that rule them out.
+"What's checked at run time" below has the few that remain once those are proved.
 
 ```stet
 import local/whoheld { Tracker }
@@ -238,11 +239,12 @@ about calls that return, and put no limit on time or memory.
 - That memory doesn't grow as owners come and go, and that closing gives it back (tests/memory.tests).
   Those tests don't see a list's spare capacity, so real memory is measured by hand.
 - That `==` holds between a joined statement and the long period's.
-- That a program which imports the package can be proved and released. Such a program proves the
+- That a program or a package which imports this one can be shipped. An importer proves the
   package's claims again, by stricter rules, so `stet prove` here doesn't show that.
   `stet test --scripts` ships the examples above and the programs in importers/, three of which rest on
-  the claims of updates, reports, statements and units. After changing a claim or a proof, also run
-  slow/each_call.sh, which ships each call alone, and slow/no_cache.sh, from this folder.
+  the claims of updates, reports, statements and units. It also publishes a package that makes every
+  call. After changing a claim or a proof, run the scripts in slow/ too, from this folder. They ship
+  and publish each call alone, and prove an importer with no cache.
 
 The tests also compare the package with a model that copies every moment, and with the plain version
 that it had before it was tuned (tests/plain.tests).

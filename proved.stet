@@ -1,6 +1,10 @@
 // The rules about a whole history, in terms of a list that has a copy of every moment. This file is
 // only here for its proofs, and the package's users can't import it.
 
+// This covers the whole package. It can't be in whoheld.stet: publishing a package that's built on
+// this one would check the line there without using the claims, which many of the guards need.
+must only panic explicitly
+
 import ./whoheld { Change, NotAdjacent, Peak, Statement, Tracker, same_holdings_have_same_totals }
 
 pub type Update = single(Change) | batch(List<Change>) | close

@@ -9,8 +9,6 @@ pub module
 
 part proofs/whoheld
 
-must only panic explicitly
-
 import ./core/batch { Nets, net_in, net_of_all, net_of_owner, sum_of_nets }
 import ./core/breakdown
 import ./core/carry
