@@ -100,3 +100,28 @@ $(sed 's/^/  _ = /')
 }
 END
 }
+
+# Prints the calls that code under `must not panic` can make, which is all but the accepted limits.
+calls_that_never_panic() {
+  calls > "$work/any"
+  grep -Ev '^tracker\.(gain|release|apply|close_period|shares_at_(group_)?peak|statement_so_far)\(' \
+    "$work/any"
+}
+
+# Prints a program that calls `run` in a module that was made by `module_calling`, given its path.
+# It has to update its tracker, since `must not panic` accepts more in a program that never does.
+program_running() {
+  cat <<END
+import whoheld { Tracker }
+import $1 as calling
+
+fn main() {
+  var tracker = Tracker()
+  tracker.gain("web", "cache", 30)
+  tracker.release("web", "cache", 10)
+  tracker.apply([:gain("jobs", "backup", 50)])
+  var statement = tracker.close_period()
+  calling.run(edit tracker, edit statement, tracker.statement_so_far())
+}
+END
+}
