@@ -63,7 +63,7 @@ The peaks, shares and saving are those of the open period, which is all time if 
 Two things matter if your program has a `must` line:
 - Code that makes updates or closes a period can't be under `must not panic`, because of the limit on
   steps below. Nor can code that asks a tracker for a list of shares or a statement, since Stet won't
-  use the package's claims to rule out the checks in those.
+  use the package's claims to rule out the checks in those. Every other call can be.
 - Under `must only panic explicitly`, Stet won't use the package's claims to rule out one of your own
   run-time checks, such as that `peak.amount - total` is an `Amount`. Write
   `Amount.of(n) else panic("why")` there, or `proved require` in place of a `require`.
@@ -243,8 +243,9 @@ about calls that return, and put no limit on time or memory.
   package's claims again, by stricter rules, so `stet prove` here doesn't show that.
   `stet test --scripts` ships the examples above and the programs in importers/, three of which rest on
   the claims of updates, reports, statements and units. It also publishes a package that makes every
-  call. After changing a claim or a proof, run the scripts in slow/ too, from this folder. They ship
-  and publish each call alone, and prove an importer with no cache.
+  call, and ships under `must not panic` every call that can be there. After changing a claim or a
+  proof, run the scripts in slow/ too, from this folder. They try each call alone in those ways, and
+  prove an importer with no cache.
 
 The tests also compare the package with a model that copies every moment, and with the plain version
 that it had before it was tuned (tests/plain.tests).

@@ -12,8 +12,10 @@ import ./peak { Amount, Step, When }
 import ./proofs/maps { is_edit_at }
 import ./shortcuts { Shortcuts }
 
+// An importer's `must not panic` can't use a type's claims. So what keeps `get` in range is a
+// `where`, with a short claim of the range on each function that finds a position.
 pub type Groups { pub readonly by_name: Map<Text, Group>, shortcuts: Shortcuts }
-  claim @shortcuts.names.size == @by_name.size
+  where shortcuts.names.size == by_name.size
   claim every at, entry in @by_name.entry_list() { @shortcuts.names[at] == Name(entry.key) }
 
 pub fn Groups.new() -> Groups {
@@ -31,6 +33,7 @@ inline fn Groups.find(self, name: Str) -> Int? {
 
 fn Groups.search(self, name: Str) -> Int? {
   claim result == @by_name.position(name)
+  claim if result is some(position) { 0 <= position < @by_name.size }
 
   proof names_spell_their_texts()
   (if naming.fits(name) { @shortcuts.find(Name(name)) } else { none }) else @by_name.position(name)

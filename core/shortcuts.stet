@@ -27,6 +27,7 @@ pub inline fn Shortcuts.find_at_once(self, name: Name) -> Int? {
 }
 
 pub fn Shortcuts.find(self, name: Name) -> Int? {
+  claim if result is some(position) { 0 <= position < @names.size }
   claim if result is some(position) { @leads_to(name, position) }
 
   home = @home_of(name)

@@ -127,8 +127,11 @@ pub inline fn Table.find_at_once(self, name: Name) -> Place? {
   if @slots[bucket * lanes + lane].name == name { Place { bucket, lane } } else { none }
 }
 
+// A tracker's reads come through here, and an importer's `must not panic` can't use a type's
+// claims. So the slot is fetched with `get`, and the second claim follows from that alone.
 pub fn Table.find(self, name: Name) -> Place? {
   claim result == @place_of(name)
+  claim if result is some(place) { place.bucket * lanes + place.lane < @slots.size }
 
   hash = name.hash()
   var bucket = home_of(hash, @tags.size)
@@ -151,7 +154,8 @@ pub fn Table.find(self, name: Name) -> Place? {
       }
 
       lane = masks.first_set_bit(matches)
-      if @slots[bucket * lanes + lane].name == name { return Place { bucket, lane } }
+      slot = try @slots.get(bucket * lanes + lane)
+      if slot.name == name { return Place { bucket, lane } }
       matches = masks.clear_first_set_bit(matches)
     }
 
