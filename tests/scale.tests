@@ -66,3 +66,27 @@ test "closing and joining stay cheap with many owners or groups, whatever their 
   expect both.shares_at_peak().size == owners
   expect pairs.all(((group, owner)) => both.held_at_peak(group, owner) == 2)
 }
+
+// A first period has a crowd that then leaves. Each later one has a single visitor, in a new group
+// or in one of the crowd's, who may beat that group's peak and the shared one.
+test "adding a period stays cheap, whatever has been joined already" {
+  groups = each(1, owners)
+  var tracker = Tracker()
+  for n in 0..owners { tracker.gain("{n % groups}", "{n}", 1) }
+  for n in 0..owners { tracker.release("{n % groups}", "{n}", 1) }
+  var running = tracker.close_period()
+
+  (is_new_group, is_record) = (each(false, true), each(false, true))
+  periods = 20_000
+  for n in 1..=periods {
+    (group, amount) =
+      (if is_new_group { "new {n}" } else { "0" }, if is_record { owners + n } else { 1 })
+    tracker.gain(group, "visitor", amount)
+    tracker.release(group, "visitor", amount)
+    running = running.join(tracker.close_period())
+  }
+
+  expect running.end.step == tracker.step
+  expect running.peak.amount == owners + if is_record { periods } else { 0 }
+  expect running.group_peaks().size == groups + if is_new_group { periods } else { 0 }
+}
