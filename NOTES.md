@@ -34,6 +34,8 @@
 13. In larger units, no figure is a whole unit or more away from the exact amount that it stands for.
     A row that's left out counts as 0.
 14. Asking for larger units changes nothing, and every exact report reads as before.
+15. Adding a period to a running statement takes time in proportion to that period (amortized), however
+    much has been joined already, and has the same answers and refusal as a join.
 
 ## Other rules
 - Groups have one level: a group holds no other groups, and an owner is in one group.

@@ -111,15 +111,38 @@ Both: peak 80, saved 40
 | `statement.start`, `statement.end` | Each is a `step` and any `time`. A statement so far ends with no time. |
 | `statement.parts_at_peak()` | Each group's part of the shared peak, largest first, without zeros. |
 | `statement.join(next)` | The statement that one long period would have given. It can be joined again. |
+| `statement.extend(next)` | Makes that join in place, with the same answers and refusal. A refusal changes nothing. |
 
-- A statement also has the reports in the first table, from `peak` down, in the same orders. Nothing
-  changes it, and two can be compared with `==`.
+- A statement also has the reports in the first table, from `peak` down, in the same orders. Only
+  its own `extend` changes it, and two can be compared with `==`.
 - Closing changes nobody's holdings. The next period starts at that step and time, and so do its
   peaks, with what's held as their shares. A group that holds nothing then reads as never used.
 - A join fails with `NotAdjacent { first_ends, second_starts }` unless the second statement starts at
   the step where the first ends. That's all that it checks, so **it can't tell statements from
   different trackers apart.** If their steps happen to meet, the result means nothing.
 - Statements and trackers are kept in memory and have no saved form, so neither outlasts its program.
+
+A join copies both statements, so **keep a running statement with `extend`,** which takes time in
+proportion to the period that's added (amortized), however much has been joined already.
+```stet
+import local/whoheld { Tracker }
+
+fn main() {
+  var memory = Tracker()
+  var year = memory.statement_so_far()  // It starts with no steps.
+  for hour in 1..=8760 {
+    memory.gain("job {hour}", "worker", hour)
+    memory.release("job {hour}", "worker", hour)
+    year.extend(memory.close_period())
+  }
+
+  Console.print("peak {year.peak.amount}, among {year.group_peaks().size} groups")
+}
+```
+```text
+peak 8760, among 8760 groups
+```
+To keep the running statement as it stands, copy it, as in `january = copy year`.
 
 ## Larger units
 ```stet
@@ -158,8 +181,8 @@ at least 1. A smaller one panics, so check a number from outside with `Unit.of(n
 ## Cost
 A gain or a release takes constant time (amortized), and a batch takes time in proportion to its
 size. A breakdown visits the owners and sorts them, and so do closing, taking a statement and
-reading one in larger units. A statement has its own copy of each peak's shares, and a join copies
-those that it keeps. Reading one owner's share from a statement takes constant time.
+reading one in larger units. A statement has its own copy of each peak's shares, a join copies
+those that it keeps, and `extend` only copies those that it takes from the new period. Reading one owner's share from a statement takes constant time.
 
 Owners who hold nothing and have no share in a peak are forgotten, at once or when their group next
 runs out of room. So memory doesn't grow as owners come and go, but within a period each group may
@@ -183,6 +206,7 @@ The whole program peaks at 34 MB. To time your own machine, build with
 `stet build bench/day.stet -o tmp/day`, and run `tmp/day`. bench/main.stet times each kind of call,
 for a number of owners that you give it. bench/crowds.stet closes a period with two million shares,
 which takes about 0.3 s, and bench/units.stet reads that many in larger units, in about the same time.
+bench/year.stet runs a year of hours with 100 new groups in each, and keeps its statement, in 0.4 s.
 
 ## What's proved
 These are proved of the code that the public calls run, for any names and amounts. The claims are in
@@ -206,6 +230,8 @@ whoheld.stet, core/statement.stet and proved.stet.
   period with an empty batch in place of each close inside it. `a.join(b).join(c)` and
   `a.join(b.join(c))` agree on all of those too.
 - A join is refused exactly when the steps don't meet, and gives both.
+- `extend` leaves a statement with the start, end, peaks and shares that a join gives. It's refused
+  in the same way, and then changes nothing.
 - An update changes each owner's amount by its gains less its releases, and changes nobody else's. A
   batch's peaks, and whether it's accepted, depend only on its end result.
 - An update is refused exactly when it would leave an owner with less than nothing, or the total too
@@ -236,9 +262,10 @@ about calls that return, and put no limit on time or memory.
 - That updates stay cheap with 100,000 owners or groups, even if their names are long or all have
   one hash, and every gain sets a record (tests/scale.tests). That catches an update which visits
   every owner, and not a small slowdown. The times above are measured by hand.
+- That `extend` stays cheap, however much has been joined (tests/scale.tests and test/year.sh).
 - That memory doesn't grow as owners come and go, and that closing gives it back (tests/memory.tests).
   Those tests don't see a list's spare capacity, so real memory is measured by hand.
-- That `==` holds between a joined statement and the long period's.
+- That `==` holds between a joined statement, an extended one and the long period's.
 - That a program or a package which imports this one can be shipped. An importer proves the
   package's claims again, by stricter rules, so `stet prove` here doesn't show that.
   `stet test --scripts` ships the examples above and the programs in importers/, three of which rest on

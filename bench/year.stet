@@ -32,10 +32,10 @@ fn main() {
   start = Clock.monotonic()
   var tracker = Tracker(), year = close_hour(edit tracker, 0)
   kept = year
-  for hour in 1..hours { year = year.join(close_hour(edit tracker, hour)) }
+  for hour in 1..hours { year.extend(close_hour(edit tracker, hour)) }
   Log.line("the year: {(Clock.monotonic() - start).ms()} ms")
 
-  _ = year.join(kept) catch NotAdjacent { first_ends, second_starts } {
+  year.extend(kept) catch NotAdjacent { first_ends, second_starts } {
     Console.print("refused: {first_ends} and {second_starts}")
   }
 

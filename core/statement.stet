@@ -98,26 +98,50 @@ pub fn Statement.join(self, next: Statement) -> Statement fails NotAdjacent {
 
   claim if succeeds { result.is_join_of(self, next) }
 
-  if next.start.step != @end.step {
-    fail NotAdjacent { first_ends: @end.step, second_starts: next.start.step }
-  }
-
-  // A tie keeps the earlier period's moment. What was carried into the later one can only tie.
+  check_adjacent(@end, next.start)
   var own_peaks = @own_peaks
-  for group, own in next.own_peaks {
-    invariant every name: Text {
-      is_higher = not _rest.has(name) and next.group_peak(name).amount > @group_peak(name).amount
-      identical(
-        own_peaks.get(name),
-        if is_higher { next.own_peaks.get(name) } else { @own_peaks.get(name) },
-      )
-    }
-
-    if own.shares.total > @group_peak(group).amount { own_peaks[group] = own }
-  }
-
+  keep_higher(edit own_peaks, next.own_peaks)
   higher = if next.peak.amount > @peak.amount { next } else { self }
   Statement { start: @start, end: next.end, peak: higher.peak, parts: higher.parts, own_peaks }
+}
+
+// Joins the next period onto this statement in place, in time that only depends on that period
+// (amortized). A refusal changes nothing.
+pub fn Statement.extend(edit self, next: Statement) fails NotAdjacent {
+  claim fails == (next.start.step != old @end.step)
+  claim if fails refusal {
+    refusal.first_ends == @end.step and refusal.second_starts == next.start.step
+  }
+
+  claim if succeeds { @is_join_of(old self, next) } else { identical(self, old self) }
+
+  check_adjacent(@end, next.start)
+  keep_higher(edit @own_peaks, next.own_peaks)
+  if next.peak.amount > @peak.amount { (@peak, @parts) = (next.peak, next.parts) }
+  @end = next.end
+}
+
+fn check_adjacent(end: When, start: When) fails NotAdjacent {
+  if start.step != end.step {
+    fail NotAdjacent { first_ends: end.step, second_starts: start.step }
+  }
+}
+
+// A tie keeps the earlier period's moment. What was carried into the later one can only tie.
+fn keep_higher(edit peaks: Map<Text, OwnPeak>, later: Map<Text, OwnPeak>) {
+  claim every name: Text {
+    is_higher = peak_in(later, name) > peak_in(old peaks, name)
+    identical(peaks.get(name), if is_higher { later.get(name) } else { (old peaks).get(name) })
+  }
+
+  for group, own in later {
+    invariant every name: Text {
+      is_higher = not _rest.has(name) and peak_in(later, name) > peak_in(old peaks, name)
+      identical(peaks.get(name), if is_higher { later.get(name) } else { (old peaks).get(name) })
+    }
+
+    if own.shares.total > (peaks.get(group)?.shares.total else 0) { peaks[group] = own }
+  }
 }
 
 // What an owner held when the shared total peaked. Here and below, a name that held nothing in the

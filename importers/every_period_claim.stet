@@ -32,6 +32,17 @@ fn join(first: Statement, second: Statement) -> Statement fails NotAdjacent {
   first.join(second)
 }
 
+fn extend(edit first: Statement, second: Statement) fails NotAdjacent {
+  claim fails == (second.start.step != old first.end.step)
+  claim if fails refusal {
+    refusal.first_ends == first.end.step and refusal.second_starts == second.start.step
+  }
+
+  claim if succeeds { first.is_join_of(old first, second) } else { identical(first, old first) }
+
+  first.extend(second)
+}
+
 fn shares_at_peak(statement: Statement) -> List<Share> {
   claim result.sum(share => share.amount) == statement.peak.amount
   claim every share: Share {
@@ -89,7 +100,8 @@ fn main() {
   memory.gain("web", "cache", 30)
   day = close_period(edit memory, none)
   memory.apply([:release("web", "cache", 10), :gain("jobs", "backup", 15)])
-  all = join(day, statement_so_far(memory))
+  var all = copy day
+  extend(edit all, statement_so_far(memory))
   for share in shares_at_peak(all) + shares_at_group_peak(all, "web") {
     Console.print("{share.owner} held {share.amount}")
   }

@@ -14,7 +14,7 @@ readme_block() {
 
 new_program
 
-for example in 1 2 3; do
+for example in $(seq "$(grep -c '^```stet$' "$package/README.md")"); do
   readme_block stet $example > "$work/readme.stet"
   ships "$work/readme.stet"
   readme_block text $example | printed

@@ -249,6 +249,10 @@ test "each period, and each run of them joined, agrees with the model" (seed: u6
     for from, first in statements[..to] {
       joined = join_all(statements[from..=to], edit rng)
       expect_statement(joined, model.between(first.start.step, last.end.step), last.end)
+
+      var running = copy first
+      for next in statements[from + 1..=to] { running.extend(next) }
+      expect running == joined
     }
   }
 }

@@ -144,6 +144,17 @@ test "a join is refused unless the second starts where the first ends" {
     == "the first statement ends at step 9, but the second starts at step 0"
 }
 
+test "extending a statement gives a join's answer or its refusal, and leaves a kept one alone" {
+  (_, a, b) = after_b()
+  var running = copy a
+  running.extend(b)
+  expect running == a.join(b) and a == after_a().1
+
+  expect running.extend(a) fails NotAdjacent { first_ends: 9, second_starts: 0 }
+  expect running.extend(running) fails NotAdjacent { first_ends: 9, second_starts: 0 }
+  expect running == a.join(b)
+}
+
 test "the open period joins the closed ones, bracketed either way" {
   var (tracker, a, b) = after_b()
   tracker.release("db", "index", 70)

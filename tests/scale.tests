@@ -83,7 +83,7 @@ test "adding a period stays cheap, whatever has been joined already" {
       (if is_new_group { "new {n}" } else { "0" }, if is_record { owners + n } else { 1 })
     tracker.gain(group, "visitor", amount)
     tracker.release(group, "visitor", amount)
-    running = running.join(tracker.close_period())
+    running.extend(tracker.close_period())
   }
 
   expect running.end.step == tracker.step
