@@ -74,8 +74,32 @@ test "rows that would each round up still add up to the peak" {
   expect shown(statement.in_units(1000)) == "4 [backup 3, cache 1] [jobs 3, web 1]"
 }
 
-test "nearest figures that add up are kept, even if a part then isn't the sum of its shares" {
+test "a group whose part comes to 0 has no shares, even if one of its owners held the most" {
+  statement = holding([("web", "cache", 450), ("jobs", "a", 300), ("jobs", "b", 300)])
+  expect shown(statement.in_units(1000)) == "1 [a 1] [jobs 1]"
+}
+
+test "groups with many equal owners each pay for their own part" {
+  var tracker = Tracker()
+  for group in ["web", "jobs"] {
+    for n in 0..1000 { tracker.gain(group, n.zero_pad(3), 400_000) }
+  }
+
+  report = tracker.statement_so_far().in_units(1_000_000)
+  expect report.peak == 800
+  expect report.parts.map(row => "{row.group} {row.amount}") == ["jobs 400", "web 400"]
+  expect report.shares.map(share => "{share.group}/{share.owner} {share.amount}")
+    == ["jobs", "web"].flat_map(group => List.filled_by(400, n => "{group}/{n.zero_pad(3)} 1"))
+}
+
+test "a part is divided among its owners, who keep their order even if a later figure is higher" {
   statement =
     holding([("web", "a", 1400), ("web", "b", 1400), ("jobs", "c", 1600), ("jobs", "d", 1600)])
-  expect shown(statement.in_units(1000)) == "6 [c 2, d 2, a 1, b 1] [jobs 3, web 3]"
+  expect shown(statement.in_units(1000)) == "6 [c 2, d 1, a 2, b 1] [jobs 3, web 3]"
+}
+
+test "it's the part that's divided, even if that isn't the nearest figure" {
+  statement =
+    holding([("web", "a", 800), ("web", "b", 800), ("jobs", "c", 1700), ("db", "d", 1750)])
+  expect shown(statement.in_units(1000)) == "5 [d 2, c 2, a 1] [db 2, jobs 2, web 1]"
 }
