@@ -226,6 +226,7 @@ pub fn Statement.in_units(self, unit: Unit) -> InUnits {
   claim result.peak == rounded(@peak.amount, unit) and is_near(result.peak, @peak.amount, unit)
   claim result.shares.sum(share => share.amount) == result.peak
   claim result.parts.sum(row => row.amount) == result.peak
+  claim every group: Text { result.owners_total(group) == result.part_of(group) }
   claim @has_shares_near(result.shares, unit) and @has_parts_near(result.parts, unit)
   claim if @shares_at_peak().sum(share => rounded(share.amount, unit)) == result.peak {
     @has_nearest_shares(result.shares, unit)
@@ -341,6 +342,16 @@ pub fn Statement.saved_by_sharing(self) -> i128 {
 
 // What a group's owners held in all when the shared total peaked.
 pub spec fn Statement.part_of(self, group: Str) -> Int { @parts.get(group)?.total else 0 }
+
+// What a bill by owner charges a group in all.
+pub spec fn InUnits.owners_total(self, group: Str) -> Int {
+  @shares.sum(share => if share.group == group { share.amount } else { 0 })
+}
+
+// What a bill by group charges it, which is 0 if it has no row.
+pub spec fn InUnits.part_of(self, group: Str) -> Int {
+  @parts.sum(row => if row.group == group { row.amount } else { 0 })
+}
 
 // No owner is listed twice, or with 0. Each figure is less than a unit from that owner's exact
 // share, and so an owner is only left out if it held less than a unit.

@@ -149,10 +149,26 @@ fn figures_for(amounts: [Int], unit: Int) -> List<Int> {
   }
 }
 
+// Each part's owners are rounded down. Then, of those who haven't gone up yet, the first with the
+// largest remainder goes up, until they add up to the part.
+fn figures_within(shares: [Share], parts: [GroupPart], for_parts: [Int], unit: Int) -> List<Int> {
+  var figures = shares.map(share => Int(share.amount / unit))
+  for n, part in parts {
+    owners = List.filled_by(shares.size, at => at).filter(at => shares[at].group == part.group)
+    while owners.sum(at => figures[at]) < for_parts[n] {
+      left_over = owners.map(at => (i128(figures[at]) * unit - shares[at].amount, at))
+      (_, largest) = left_over.min() else panic("a part has owners")
+      figures[largest] += 1
+    }
+  }
+
+  figures
+}
+
 fn expect_units(statement: Statement, unit: Int) {
   (shares, parts) = (statement.shares_at_peak(), statement.parts_at_peak())
-  for_shares = figures_for(shares.map(share => Int(share.amount)), unit)
   for_parts = figures_for(parts.map(row => Int(row.amount)), unit)
+  for_shares = figures_within(shares, parts, for_parts, unit)
 
   report = statement.in_units(unit)
   expect report.peak == nearest(statement.peak.amount, unit)
