@@ -1,13 +1,7 @@
 # Notes
 
 ## Open questions about the spec
-1. In larger units, should the rows add up to the peak, or each be the nearest whole unit? They can't
-   always do both: in units of 1,000, three owners of 400 have a peak of 1, and each rounds to 0.
-   Rules 2 and 10 outrank the ticket, so today they add up. In just the lists where the nearest
-   figures wouldn't, as few rows as possible are rounded the other way.
-2. In larger units, should a group's part also be the sum of its owners' rounded shares? Today it
-   needn't be, since that would move figures that are nearest and already add up. If web's owners hold
-   1,400 each and those of jobs 1,600 each, the shares are 1, 1, 2 and 2, and both parts are 3.
+None.
 
 ## Rules that must always hold
 1. The breakdown shows what each owner really held at the period's highest moment, whatever happened
@@ -31,8 +25,8 @@
     groups' parts.
 11. Closing never changes what anyone holds.
 12. Joined statements say exactly what one long period would have said, however they're bracketed.
-13. In larger units, no figure is a whole unit or more away from the exact amount that it stands for.
-    A row that's left out counts as 0.
+13. In larger units, each group's part is exactly the sum of its owners' figures, and no figure is a
+    whole unit or more away from the exact amount that it stands for. A row that's left out counts as 0.
 14. Asking for larger units changes nothing, and every exact report reads as before.
 15. Adding a period to a running statement takes time in proportion to that period (amortized), however
     much has been joined already, and has the same answers and refusal as a join.
@@ -56,6 +50,3 @@
 - If a batch leaves several owners short, the refusal names one: the first listed, in the first
   listed group that has any. Each is listed by its first change, even if that's a gain. A shortfall
   is reported ahead of a total that's too large.
-- In larger units, the peak is always the nearest whole unit, and a half goes up. The shares and the
-  parts are each rounded as one list: the rows with the largest remainders go up, until the list adds
-  up to the peak. Of rows with equal remainders, the one that's earlier in the exact list goes first.

@@ -171,12 +171,15 @@ peak 106 kB
 `statement.in_units(unit)` works on any statement, and returns an `InUnits`. A `Unit` is an Int that's
 at least 1. A smaller one panics, so check a number from outside with `Unit.of(n)`.
 
-- Amounts are rounded to the nearest whole unit, and a half goes up. But **the shares always add up
-  to the peak, and so do the parts.** If a list's nearest figures wouldn't, the rows that are closest to
-  a half are rounded the other way, as cache's 30.4 is above. So equal amounts can get different
-  figures, and then the earlier row has the higher one.
-- The two lists are rounded separately, so a part needn't be the sum of its owners' figures.
-- Rows keep the order of the exact lists, and those that come to 0 are left out.
+- The peak is rounded to the nearest whole unit, and a half goes up. It's divided among the groups, and
+  each part is then divided among its owners. So **the parts add up to the peak, and each part is the
+  sum of its owners' figures.**
+- To divide a figure, the amounts are rounded down, and those with the largest remainders go up until
+  they add up to it, as cache's 30.4 does above. Of equal remainders, the one that's earlier in the
+  exact list goes first. Every figure is less than a unit from its exact amount, but needn't be the
+  nearest, and equal amounts can get different figures.
+- Rows keep the order of the exact lists, even where a later figure is then higher, and those that
+  come to 0 are left out.
 
 ## Cost
 A gain or a release takes constant time (amortized), and a batch takes time in proportion to its
@@ -220,10 +223,10 @@ whoheld.stet, core/statement.stet and proved.stet.
 - A statement's exact parts list just the groups that held some of the peak, once each. Each part is the
   sum of its owners' shares, and the parts add up exactly to the peak.
 - In larger units, the peak is the nearest figure, with a half going up. The shares add up exactly to
-  it, and so do the parts. Every figure is less than a unit from its exact amount, counting a row
-  that's left out as 0. No row is repeated or 0. Each figure is the nearest whenever a list's nearest
-  figures add up to the peak. Nothing ties the two lists together: with many owners, a group's part
-  can be far from the sum of its owners' figures.
+  it, and so do the parts. Each group's part is exactly the sum of its owners' figures. Every figure is
+  less than a unit from its exact amount. A row that's left out counts as 0 in all of that, and no row
+  is repeated or 0. Each listed part is the nearest figure whenever the parts' nearest figures add up
+  to the peak, and each listed share is whenever those of its group add up to the part.
 - Closing is one step, and changes nobody's holdings. Its statement runs from the period's start to
   that step and time, where the next period starts.
 - A tracker's statements, joined in order, have the same start, end, peaks and shares as one long

@@ -3,7 +3,6 @@
 part proofs/statement
 
 import ../whoheld { GroupPeak }
-import ./breakdown
 import ./group { Group }
 import ./groups { Groups }
 import ./holding { Reading }
@@ -220,67 +219,86 @@ pub fn Statement.parts_at_peak(self) -> List<GroupPart> {
   rows
 }
 
-// The shared peak, its shares and its parts, in whole units. Each figure is the nearest, unless its
-// list wouldn't then add up to the peak. Rows keep their order, and any that come to 0 are dropped.
+// The shared peak, its parts and its shares, in whole units. The peak is divided among the groups,
+// and each part among its owners. Rows keep their order, and any that come to 0 are dropped.
 pub fn Statement.in_units(self, unit: Unit) -> InUnits {
   claim result.peak == rounded(@peak.amount, unit) and is_near(result.peak, @peak.amount, unit)
   claim result.shares.sum(share => share.amount) == result.peak
   claim result.parts.sum(row => row.amount) == result.peak
   claim every group: Text { result.owners_total(group) == result.part_of(group) }
+  claim every row in result.parts { result.owners_total(row.group) == row.amount }
   claim @has_shares_near(result.shares, unit) and @has_parts_near(result.parts, unit)
-  claim if @shares_at_peak().sum(share => rounded(share.amount, unit)) == result.peak {
-    @has_nearest_shares(result.shares, unit)
-  }
-
   claim if @parts_at_peak().sum(row => rounded(row.amount, unit)) == result.peak {
     @has_nearest_parts(result.parts, unit)
   }
 
-  InUnits {
-    peak: units.nearest(@peak.amount, unit),
-    shares: @shares_in_units(unit),
-    parts: @parts_in_units(unit),
+  claim every row in result.parts {
+    if @sum_of_nearest_shares(row.group, unit) == row.amount {
+      @has_nearest_shares(result.shares.filter(share => share.group == row.group), unit)
+    }
   }
+
+  parts = @parts_in_units(unit)
+  proof each_row_is_its_whole_part(parts)
+  InUnits { peak: units.nearest(@peak.amount, unit), shares: @shares_in_units(parts, unit), parts }
 }
 
-fn Statement.shares_in_units(self, unit: Unit) -> List<Share> {
-  claim result.sum(share => share.amount) == rounded(@peak.amount, unit)
+// An owner's figure in some unit, with the exact amount that sets its place in the list.
+type Charge { group: Str, owner: Str, exact: Amount, figure: Amount }
+
+fn Statement.shares_in_units(self, parts: [GroupPart], unit: Unit) -> List<Share> {
+  proved require @has_parts_near(parts, unit)
+  claim result.sum(share => share.amount) == parts.sum(row => row.amount)
+  claim every group: Text { held_by(result, group) == part_in(parts, group) }
   claim @has_shares_near(result, unit)
-  claim if @shares_at_peak().sum(share => rounded(share.amount, unit))
-      == rounded(@peak.amount, unit) {
-    @has_nearest_shares(result, unit)
+  claim every row in parts {
+    if @sum_of_nearest_shares(row.group, unit) == row.amount {
+      every share in result {
+        share.group != row.group
+          or share.amount == rounded(@held_at_peak(share.group, share.owner), unit)
+      }
+    }
   }
 
-  var shares = @shares_at_peak()
-  spec exact = shares
-  proof breakdown.no_share_is_repeated(exact)
-  prove exact.all_distinct(share => (share.group, share.owner))
-  var figures = shares.map(share => share.amount)
-  units.apportion(edit figures, @peak.amount, unit)
-  for at, figure in figures {
-    invariant shares.size == exact.size
-    invariant every i, share in shares {
-      share.group == exact[i].group
-        and share.owner == exact[i].owner
-        and (i >= at or share.amount == figures[i])
+  var charges = List<Charge>()
+  for at, part in parts {
+    invariant charges.sum(charge => charge.figure) == parts[..at].sum(row => row.amount)
+    invariant every group: Text { charged_to(charges, group) == part_in(parts[..at], group) }
+    invariant charges.all_distinct(charge => (charge.group, charge.owner))
+    invariant every charge in charges {
+      any row in parts[..at] { @is_fair(charge, row, unit) }
     }
 
-    shares[at].amount = figure
+    invariant every row in parts[..at] { @charges_large_owners(charges, row.group, unit) }
+
+    charges.append(@divide(part, unit))
   }
 
-  prove shares.map(share => share.amount) == figures
-  prove every share in exact { share.amount == @held_at_peak(share.group, share.owner) }
-  prove every group: Text, owner: Text {
-    @held_at_peak(group, owner) < unit or any share in shares {
-      share.group == group and share.owner == owner and share.amount > 0
-    }
-  } by {
-    amount = @held_at_peak(group, owner)
-    prove amount == 0 or exact.has(Share { group, owner, amount })
-  }
+  charges.sort_by(charge => (-charge.exact, charge.group, charge.owner))
+  charges.map(charge => Share { group: charge.group, owner: charge.owner, amount: charge.figure })
+}
 
-  shares.retain(share => share.amount > 0)
-  shares
+// Divides a part's figure among the group's owners, and leaves out those who come to 0. A snapshot
+// has its owners in the exact list's order, which settles ties.
+fn Statement.divide(self, part: GroupPart, unit: Unit) -> List<Charge> {
+  proved require is_near(part.amount, @part_of(part.group), unit)
+  claim result.sum(charge => charge.figure) == part.amount
+  claim result.all_distinct(charge => charge.owner)
+  claim every charge in result { @is_fair(charge, part, unit) }
+  claim @charges_large_owners(result, part.group, unit)
+
+  shares = @parts.get(part.group) else return []
+  var figures = shares.by_owner.values()
+  units.apportion(edit figures, part.amount, unit)
+  var charges = List.filled_by(figures.size, at => Charge {
+    group: part.group,
+    owner: shares.by_owner.key_at(at),
+    exact: shares.by_owner.value_at(at),
+    figure: figures[at],
+  })
+
+  charges.retain(charge => charge.figure > 0)
+  charges
 }
 
 fn Statement.parts_in_units(self, unit: Unit) -> List<GroupPart> {
@@ -294,7 +312,7 @@ fn Statement.parts_in_units(self, unit: Unit) -> List<GroupPart> {
   spec exact = rows
   prove exact.all_distinct(row => row.group)
   var figures = rows.map(row => row.amount)
-  units.apportion(edit figures, @peak.amount, unit)
+  units.apportion(edit figures, units.nearest(@peak.amount, unit), unit)
   for at, figure in figures {
     invariant rows.size == exact.size
     invariant every i, row in rows {
@@ -351,6 +369,12 @@ pub spec fn InUnits.owners_total(self, group: Str) -> Int {
 // What a bill by group charges it, which is 0 if it has no row.
 pub spec fn InUnits.part_of(self, group: Str) -> Int {
   @parts.sum(row => if row.group == group { row.amount } else { 0 })
+}
+
+// What a group's owners would come to if each had its nearest figure.
+pub spec fn Statement.sum_of_nearest_shares(self, group: Str, unit: Unit) -> Int {
+  shares = @parts.get(group) else return 0
+  shares.by_owner.values().sum(amount => rounded(amount, unit))
 }
 
 // No owner is listed twice, or with 0. Each figure is less than a unit from that owner's exact

@@ -14,21 +14,21 @@ pub fn nearest(amount: Amount, unit: Unit) -> Amount {
   if left_over < unit - left_over { amount / unit } else { amount.ceil_div(unit) }
 }
 
-// Rounds each amount down or up, so that they add up to the nearest figure for their total. If the
-// amounts' own nearest figures add up, that gives just those.
+// Rounds each amount down or up, so that they add up to a figure for their total, which may be
+// rounded either way. If the amounts' own nearest figures add up to it, that gives just those.
 //
 // This edits a slice, and never goes by a sorted position, so that no index needs a claim to be in
 // range. Otherwise code under `must not panic` couldn't call it.
 pub fn apportion(edit amounts: [Amount], total: Amount, unit: Unit) {
   spec exact = old amounts
-  proved require total == amounts.sum()
-  claim amounts.sum() == rounded(total, unit)
+  proved require is_near(total, amounts.sum(), unit)
+  claim amounts.sum() == total
   claim every at, figure in amounts { is_near(figure, exact[at], unit) }
-  claim if exact.sum(amount => rounded(amount, unit)) == rounded(total, unit) {
+  claim if exact.sum(amount => rounded(amount, unit)) == total {
     every at, figure in amounts { figure == rounded(exact[at], unit) }
   }
 
-  var missing = i128(nearest(total, unit))
+  var missing = i128(total)
   for amount in amounts { missing -= amount / unit }
 
   turns = List.filled_by(amounts.size, at => turn_of(amounts[at], at, unit))
@@ -40,7 +40,7 @@ pub fn apportion(edit amounts: [Amount], total: Amount, unit: Unit) {
     if rank < missing { last_up = turn }
   }
 
-  proof largest_remainders_suffice(exact, unit, turns, queue, missing)
+  proof largest_remainders_suffice(exact, total, unit, turns, queue, missing)
   for at, edit amount in amounts {
     invariant every i in 0..at {
       amounts[i] == exact[i] / unit + Int(is_reached(turns[i], last_up))

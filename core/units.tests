@@ -8,7 +8,7 @@ test "the nearest figure takes a half up, whatever the sizes" {
 }
 
 fn in_thousands(take amounts: List<Amount>) -> List<Amount> {
-  apportion(edit amounts, amounts.sum(), 1000)
+  apportion(edit amounts, nearest(amounts.sum(), 1000), 1000)
   amounts
 }
 
@@ -25,4 +25,11 @@ test "if the nearest figures come to too little, the largest remainders go up" {
 test "if they come to too much, the smallest remainders go down" {
   expect in_thousands([9550, 5000, 1700, 600]) == [9, 5, 2, 1]
   expect in_thousands([500, 500, 500]) == [1, 1, 0]
+}
+
+test "the total may be rounded away from its nearest figure" {
+  (total, figures) = each((3, [1, 1, 1]), (4, [1, 2, 1]))
+  var amounts = [Amount(1000), 1200, 1100]
+  apportion(edit amounts, total, 1000)
+  expect amounts == figures
 }

@@ -8,6 +8,10 @@ fn in_thousands(statement: Statement) -> InUnits {
   claim result.shares.sum(share => share.amount) == result.peak
   claim result.parts.sum(row => row.amount) == result.peak
   claim every group: Text { result.owners_total(group) == result.part_of(group) }
+  claim every row in result.parts {
+    result.shares.filter(share => share.group == row.group).sum(share => share.amount) == row.amount
+  }
+
   claim every share in result.shares {
     -1000 < share.amount * 1000 - statement.held_at_peak(share.group, share.owner) < 1000
   }

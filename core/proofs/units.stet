@@ -13,6 +13,7 @@ spec fn is_reached(turn: Turn, last_up: Turn?) -> Bool { last_up is some(last) a
 
 proof fn largest_remainders_suffice(
   amounts: [Amount],
+  total: Int,
   unit: Unit,
   turns: [Turn],
   queue: [Turn],
@@ -21,7 +22,8 @@ proof fn largest_remainders_suffice(
   spec last_up = queue.get(missing - 1)
 
   require is_queue(queue, turns, amounts, unit)
-  require missing == rounded(amounts.sum(), unit) - amounts.sum(amount => amount / unit)
+  require is_near(total, amounts.sum(), unit)
+  require missing == total - amounts.sum(amount => amount / unit)
 
   claim 0 <= missing <= amounts.size
   claim turns.count(turn => is_reached(turn, last_up)) == missing
@@ -29,7 +31,7 @@ proof fn largest_remainders_suffice(
     if is_reached(turn, last_up) { amounts[at] % unit > 0 }
   }
 
-  claim if amounts.sum(amount => rounded(amount, unit)) == rounded(amounts.sum(), unit) {
+  claim if amounts.sum(amount => rounded(amount, unit)) == total {
     every at, amount in amounts {
       rounded(amount, unit) == amount / unit + Int(is_reached(turns[at], last_up))
     }
