@@ -68,6 +68,10 @@ Two things matter if your program has a `must` line:
   run-time checks, such as that `peak.amount - total` is an `Amount`. Write
   `Amount.of(n) else panic("why")` there, or `proved require` in place of a `require`.
 
+A library that you build for another language may have to copy figures into records of its own. One for
+Python, Rust or Go can't export a `Peak`, and Python refuses `Share`, `InUnits` and most of the other
+records too. C, JavaScript and Wasm accept them.
+
 ## Periods and statements
 ```stet
 import local/whoheld { Statement, Tracker }
@@ -180,6 +184,41 @@ at least 1. A smaller one panics, so check a number from outside with `Unit.of(n
   nearest, and equal amounts can get different figures.
 - Rows keep the order of the exact lists, even where a later figure is then higher, and those that
   come to 0 are left out.
+
+## Sharing a tracker
+**Don't keep a tracker in `shared_state`,** which Stet recommends for a server's state. It copies the
+whole tracker at every change, so with a million owners, 1,000 gains take 2.6 s there, against 0.2 ms
+on a plain tracker. Put it behind a locked port, whose methods edit it in place, one caller at a time.
+The same gains then take 0.3 ms, apart from any wait for the lock.
+```stet
+import cores
+import local/whoheld { Amount, Refusal, Tracker }
+
+locked port Memory = Meter
+
+port type Meter { tracker: Tracker = Tracker() }
+
+pub fn Meter.gain(edit self, group: Str, owner: Str, amount: Amount) fails Refusal {
+  @tracker.gain(group, owner, amount)
+}
+
+pub fn Meter.peak(self) -> Amount { @tracker.peak.amount }
+
+fn main() {
+  with Memory = Meter {} {
+    // Four callers at once. In a server, this is the call that starts it.
+    cores.each(4, caller => for n in 0..250_000 { Memory.gain("caller {caller}", "job {n}", 1) })
+    Console.print("peak {Memory.peak()}")
+  }
+}
+```
+```text
+peak 1000000
+```
+- Add a method for each call that you need. Have it return figures or a statement, since returning the
+  tracker would copy it. Other callers wait while it makes a list of shares or a statement.
+- A panic in a method that edits ends the whole process, so check a number from outside with
+  `Amount.of(n)` before the call.
 
 ## Cost
 A gain or a release takes constant time (amortized), and a batch takes time in proportion to its
