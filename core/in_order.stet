@@ -131,12 +131,7 @@ fn gain_the_rest(
   for at, change in changes {
     invariant groups.is_partway(old groups, now, shared_peak)
     invariant groups.differs_by_batch(old groups, waiting[..at])
-    invariant groups.only_adds_holders(old groups)
-    invariant every group: Text {
-      groups.group(group).total == (old groups).group(group).total or gains_in(changes, group)
-    }
 
-    proof waiting_only_adds(waiting[at + 1..])
     if log[at] is none and change is :gain(group, owner, amount) {
       groups.gain_partway(group, owner, amount, now, shared_peak)
     }

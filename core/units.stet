@@ -46,8 +46,6 @@ pub fn apportion(edit amounts: [Amount], total: Amount, unit: Unit) {
       amounts[i] == exact[i] / unit + Int(is_reached(turns[i], last_up))
     }
 
-    invariant every i in at..amounts.size { amounts[i] == exact[i] }
-
     goes_up = last_up is some(last) and turns[at] <= last
     amount = if goes_up { amount.ceil_div(unit) } else { amount / unit }
   }

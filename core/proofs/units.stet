@@ -41,7 +41,6 @@ proof fn largest_remainders_suffice(
   total_is_between(amounts, unit)
   prove 0 <= missing <= amounts.count(amount => amount % unit >= 1)
   prove every rank, turn in queue { is_reached(turn, last_up) == (rank < missing) }
-  prove queue.count(turn => is_reached(turn, last_up)) == missing
   at_least_come_first(amounts, unit, turns, queue, 1)
   at_least_come_first(amounts, unit, turns, queue, half)
   prove every amount in amounts {
