@@ -313,8 +313,8 @@ about calls that return, and put no limit on time or memory.
   `stet test --scripts` ships the examples above and the programs in importers/, three of which rest on
   the claims of updates, reports, statements and units. It also publishes a package that makes every
   call, and ships under `must not panic` every call that can be there. After changing a claim or a
-  proof, run the scripts in slow/ too, from this folder. They try each call alone in those ways, and
-  prove an importer with no cache.
+  proof, run the scripts in slow/ too, from this folder. They try each call alone in those ways,
+  publish a package that has a claim of its own, and prove an importer with no cache.
 
 The tests also compare the package with a model that copies every moment, and with the plain version
 that it had before it was tuned (tests/plain.tests).
