@@ -65,6 +65,24 @@ test "a handover in a batch sets no false record, in the total or in a group" {
   expect tracker.held_at_peak("web", "old") == 50 and tracker.held_at_peak("web", "new") == 0
 }
 
+test "a handover between groups keeps the shared peak, and gives the new group its own" {
+  var tracker = Tracker()
+  tracker.gain("web", "cache", 30)
+  tracker.apply([:release("web", "cache", 30), :gain("jobs", "cache", 30)])
+  expect tracker.peak == Peak { amount: 30, when: When { step: 1 } }
+  expect tracker.shares_at_peak() == [Share { group: "web", owner: "cache", amount: 30 }]
+  expect tracker.group_peaks() == [
+    GroupPeak { group: "jobs", peak: Peak { amount: 30, when: When { step: 2 } } },
+    GroupPeak { group: "web", peak: Peak { amount: 30, when: When { step: 1 } } },
+  ]
+  expect tracker.saved_by_sharing() == 30
+  expect tracker.release("web", "cache", 1) fails :not_held(Shortfall {
+    group: "web",
+    owner: "cache",
+    short_by: 1,
+  })
+}
+
 test "a batch that sets a record is remembered as it ended" {
   var tracker = Tracker()
   tracker.gain("web", "cache", 50)

@@ -22,6 +22,15 @@ fn in_thousands(statement: Statement) -> InUnits {
 
   claim statement.has_shares_near(result.shares, 1000)
     and statement.has_parts_near(result.parts, 1000)
+  claim if statement.parts_at_peak().sum(row => (row.amount + 500) / 1000) == result.peak {
+    statement.has_nearest_parts(result.parts, 1000)
+  }
+
+  claim every row in result.parts {
+    if statement.sum_of_nearest_shares(row.group, 1000) == row.amount {
+      statement.has_nearest_shares(result.shares.filter(share => share.group == row.group), 1000)
+    }
+  }
 
   statement.in_units(1000)
 }

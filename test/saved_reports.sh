@@ -1,9 +1,12 @@
 #!/bin/sh
-# A program that saved the package's answers before it had periods can still be released.
+# A program that saved the package's answers, with an earlier version, can still be released.
 set -eu
 . importers/helpers.sh
 
 new_program
-cp -r "$package/importers/saved_reports" saved
-ships "$package/importers/saved_reports.stet"
-echo true | printed
+for program in saved_reports saved_statements; do
+  rm -rf saved
+  cp -r "$package/importers/$program" saved
+  ships "$package/importers/$program.stet"
+  echo true | printed
+done

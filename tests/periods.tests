@@ -155,6 +155,31 @@ test "extending a statement gives a join's answer or its refusal, and leaves a k
   expect running == a.join(b)
 }
 
+test "a statement so far can't be extended past the close of its period, but the closed one can" {
+  var tracker = Tracker()
+  tracker.gain("web", "cache", 30)
+  var kept = tracker.statement_so_far(), first = tracker.close_period()
+  tracker.gain("web", "cache", 10)
+  second = tracker.close_period()
+  expect kept.extend(second) fails NotAdjacent { first_ends: 1, second_starts: 2 }
+  expect kept.end == at(1)
+
+  first.extend(second)
+  expect first.start == at(0) and first.end == at(4)
+  expect first.peak == Peak { amount: 40, when: at(3) }
+}
+
+test "a statement with no steps can be extended by a copy of itself, and stays as it was" {
+  var tracker = Tracker()
+  tracker.gain("web", "cache", 30)
+  _ = tracker.close_period(Moment.from_seconds(100))
+  var instant = tracker.statement_so_far()
+  same = copy instant
+  instant.extend(same)
+  expect instant == same and instant.start == at(2, 100) and instant.end == at(2)
+  expect instant.peak == Peak { amount: 30, when: at(2, 100) }
+}
+
 test "the open period joins the closed ones, bracketed either way" {
   var (tracker, a, b) = after_b()
   tracker.release("db", "index", 70)

@@ -41,6 +41,18 @@ test "a joined statement reads in units, and its exact reports stay as they were
   expect both == day.join(tracker.statement_so_far())
 }
 
+test "an extended statement is rounded afresh, from its exact amounts" {
+  var tracker = Tracker()
+  tracker.gain("web", "a", 1400)
+  var running = tracker.close_period()
+  tracker.gain("jobs", "b", 1400)
+  second = tracker.close_period()
+  expect running.in_units(1000).peak == 1
+
+  running.extend(second)
+  expect shown(running.in_units(1000)) == "3 [b 2, a 1] [jobs 2, web 1]"
+}
+
 test "a half goes up" {
   statement = holding([("web", "cache", 2500), ("web", "api", 1000)])
   expect shown(statement.in_units(1000)) == "4 [cache 3, api 1] [web 4]"
@@ -72,6 +84,11 @@ test "rows that would each round down still add up to the peak" {
 test "rows that would each round up still add up to the peak" {
   statement = holding([("web", "cache", 1500), ("jobs", "backup", 2500)])
   expect shown(statement.in_units(1000)) == "4 [backup 3, cache 1] [jobs 3, web 1]"
+}
+
+test "of equal remainders, the larger share goes up, since it's earlier in the exact list" {
+  statement = holding([("web", "a", 400), ("web", "z", 1400)])
+  expect shown(statement.in_units(1000)) == "2 [z 2] [web 2]"
 }
 
 test "a group whose part comes to 0 has no shares, even if one of its owners held the most" {
