@@ -63,17 +63,18 @@ publishes() {
   passes stet publish "$work/site" meter 1.0.0
 }
 
-# Prints the name and parameters of each of a type's public methods in a file, after a prefix.
+# Prints the name and parameters of each of a type's public methods, after a prefix.
 methods() {
-  sed -nE "s/^pub (simd |inline )*fn $1\.([a-z0-9_]+)\(([^)]*).*/$3\2(\3)/p" "$package/$2"
+  sed -nE "s/^pub (simd |inline )*fn $1\.([a-z0-9_]+)\(([^)]*).*/$2\2(\3)/p" \
+    "$package"/whoheld.stet "$package"/core/*.stet
 }
 
 # Prints a call of each public method, on the variables `tracker` and `statement`. The calls come
 # from the signatures, so one that's added later is either covered or fails to compile.
 calls() {
   {
-    methods Tracker whoheld.stet tracker.
-    methods Statement core/statement.stet statement.
+    methods Tracker tracker.
+    methods Statement statement.
   } | sed -E '
     /^tracker\.new\(/d
     s/\((edit )?self(, )?/(/
