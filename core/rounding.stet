@@ -76,7 +76,7 @@ fn Statement.divide(self, part: GroupPart, unit: Unit) -> List<Charge> {
   claim every charge in result { @is_fair(charge, part, unit) }
   claim @charges_large_owners(result, part.group, unit)
 
-  shares = @parts.get(part.group) else return []
+  shares = @shares_by_group.get(part.group) else return []
   var figures = shares.by_owner.values()
   units.apportion(edit figures, part.amount, unit)
   var charges = List.filled_by(figures.size, at => Charge {
@@ -116,7 +116,7 @@ fn Statement.parts_in_units(self, unit: Unit) -> List<GroupPart> {
   prove every group: Text {
     @part_of(group) < unit or any row in rows { row.group == group and row.amount > 0 }
   } by {
-    amount = @parts.get(group)?.total else 0
+    amount = @shares_by_group.get(group)?.total else 0
     prove amount == 0 or exact.has(GroupPart { group, amount })
   }
 
@@ -136,7 +136,7 @@ pub spec fn InUnits.part_of(self, group: Str) -> Int {
 
 // What a group's owners would come to if each had its nearest figure.
 pub spec fn Statement.sum_of_nearest_shares(self, group: Str, unit: Unit) -> Int {
-  shares = @parts.get(group) else return 0
+  shares = @shares_by_group.get(group) else return 0
   shares.by_owner.values().sum(amount => rounded(amount, unit))
 }
 

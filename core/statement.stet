@@ -24,11 +24,11 @@ pub type Statement {
   pub readonly start: When,
   pub readonly end: When,
   pub readonly peak: Peak,
-  parts: Map<Text, Snapshot>,     // Each group that held part of the shared peak.
-  own_peaks: Map<Text, OwnPeak>,  // Each group that held anything in the period.
+  shares_by_group: Map<Text, Snapshot>,  // Each group that held part of the shared peak.
+  own_peaks: Map<Text, OwnPeak>,         // Each group that held anything in the period.
 }
-  claim @peak.amount == @parts.values().sum(shares => shares.total)
-  claim every group, shares in @parts { 0 < shares.total <= @group_peak(group).amount }
+  claim @peak.amount == @shares_by_group.values().sum(shares => shares.total)
+  claim every group, shares in @shares_by_group { 0 < shares.total <= @group_peak(group).amount }
   claim every _, own in @own_peaks { own.shares.total > 0 }
 
 pub Statement is Equal
@@ -58,9 +58,9 @@ pub fn of(groups: Groups, peak: Peak, start: When, end: When) -> Statement {
       and result.held_at_group_peak(group, owner) == members.amount(owner, members.own_peak())
   }
 
-  var parts = Map<Text, Snapshot>(), own_peaks = Map<Text, OwnPeak>()
+  var shares_by_group = Map<Text, Snapshot>(), own_peaks = Map<Text, OwnPeak>()
   for group, members in groups.by_name {
-    invariant parts.values().sum(shares => shares.total)
+    invariant shares_by_group.values().sum(shares => shares.total)
         + _rest.entry_list().sum(entry => entry.value.total_at_shared_peak(peak.when.step))
       == peak.amount
     invariant own_peaks.values().sum(own => own.shares.total)
@@ -69,21 +69,26 @@ pub fn of(groups: Groups, peak: Peak, start: When, end: When) -> Statement {
     invariant every name: Text {
       is_done = groups.by_name.has(name) and not _rest.has(name)
       if is_done {
-        is_copy_of(groups.group(name), parts.get(name), own_peaks.get(name), peak.when.step)
+        is_copy_of(
+          groups.group(name),
+          shares_by_group.get(name),
+          own_peaks.get(name),
+          peak.when.step,
+        )
       } else {
-        not parts.has(name) and not own_peaks.has(name)
+        not shares_by_group.has(name) and not own_peaks.has(name)
       }
     }
 
     shares = Snapshot(members, :shared_peak(peak.when.step))
-    if shares.total > 0 { parts[group] = shares }
+    if shares.total > 0 { shares_by_group[group] = shares }
     own_peaks[group] = OwnPeak {
       when: members.peak.when,
       shares: Snapshot(members, members.own_peak()),
     }
   }
 
-  Statement { start, end, peak, parts, own_peaks }
+  Statement { start, end, peak, shares_by_group, own_peaks }
 }
 
 // The statement of this period and the next, as if they had been one.
@@ -99,7 +104,13 @@ pub fn Statement.join(self, next: Statement) -> Statement fails NotAdjacent {
   var own_peaks = @own_peaks
   keep_higher(edit own_peaks, next.own_peaks)
   higher = if next.peak.amount > @peak.amount { next } else { self }
-  Statement { start: @start, end: next.end, peak: higher.peak, parts: higher.parts, own_peaks }
+  Statement {
+    start: @start,
+    end: next.end,
+    peak: higher.peak,
+    shares_by_group: higher.shares_by_group,
+    own_peaks,
+  }
 }
 
 // Joins the next period onto this statement in place, in time that only depends on that period
@@ -114,7 +125,10 @@ pub fn Statement.extend(edit self, next: Statement) fails NotAdjacent {
 
   check_adjacent(@end, next.start)
   keep_higher(edit @own_peaks, next.own_peaks)
-  if next.peak.amount > @peak.amount { (@peak, @parts) = (next.peak, next.parts) }
+  if next.peak.amount > @peak.amount {
+    (@peak, @shares_by_group) = (next.peak, next.shares_by_group)
+  }
+
   @end = next.end
 }
 
@@ -144,7 +158,7 @@ fn keep_higher(edit peaks: Map<Text, OwnPeak>, later: Map<Text, OwnPeak>) {
 // What an owner held when the shared total peaked. Here and below, a name that held nothing in the
 // period reads as 0.
 pub fn Statement.held_at_peak(self, group: Str, owner: Str) -> Amount {
-  @parts.get(group)?.held(owner) else 0
+  @shares_by_group.get(group)?.held(owner) else 0
 }
 
 // What an owner held when its own group peaked.
@@ -168,7 +182,7 @@ pub fn Statement.shares_at_peak(self) -> List<Share> {
   }
 
   var all = List<Share>()
-  for group, shares in @parts {
+  for group, shares in @shares_by_group {
     invariant all.sum(share => share.amount) + _rest.entry_list().sum(entry => entry.value.total)
       == @peak.amount
     invariant every share: Share {
@@ -211,7 +225,7 @@ pub fn Statement.parts_at_peak(self) -> List<GroupPart> {
     result.count_of(row) == Int(row.amount > 0 and row.amount == @part_of(row.group))
   }
 
-  var rows = @parts.map((group, shares) => GroupPart { group, amount: shares.total })
+  var rows = @shares_by_group.map((group, shares) => GroupPart { group, amount: shares.total })
   rows.sort_by(row => (-row.amount, row.group[..]))
   proof each_is_listed_once(rows)
   rows
@@ -241,7 +255,7 @@ pub fn Statement.saved_by_sharing(self) -> i128 {
 }
 
 // What a group's owners held in all when the shared total peaked.
-pub spec fn Statement.part_of(self, group: Str) -> Int { @parts.get(group)?.total else 0 }
+pub spec fn Statement.part_of(self, group: Str) -> Int { @shares_by_group.get(group)?.total else 0 }
 
 pub spec fn Statement.sum_of_group_peaks(self) -> Int {
   @own_peaks.values().sum(own => own.shares.total)

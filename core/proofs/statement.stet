@@ -26,9 +26,9 @@ proof fn all_count_for_their_group(shares: [Share], group: Str) {
 proof fn parts_are_within_own_peaks(statement: Statement) {
   claim statement.peak.amount <= statement.sum_of_group_peaks()
 
-  sum_of_named_peaks(statement.own_peaks, statement.parts.keys())
+  sum_of_named_peaks(statement.own_peaks, statement.shares_by_group.keys())
   prove statement.peak.amount
-    <= statement.parts.entry_list().sum(entry => peak_in(statement.own_peaks, entry.key))
+    <= statement.shares_by_group.entry_list().sum(entry => peak_in(statement.own_peaks, entry.key))
 }
 
 spec fn peak_in(peaks: Map<Text, OwnPeak>, name: Str) -> Int {
