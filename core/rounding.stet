@@ -32,95 +32,87 @@ pub fn Statement.in_units(self, unit: Unit) -> InUnits {
   InUnits { peak: units.nearest(@peak.amount, unit), shares: @shares_in_units(parts, unit), parts }
 }
 
-// An owner's figure in some unit, with the exact amount that sets its place in the list.
-type Charge { group: Str, owner: Str, exact: Amount, figure: Amount }
+// Divides the peak among the groups. Their exact order settles ties.
+fn Statement.parts_in_units(self, unit: Unit) -> List<GroupPart> {
+  claim result.sum(part => part.amount) == rounded(@peak.amount, unit)
+  claim @has_parts_near(result, unit)
+  claim if @parts_at_peak().sum(part => rounded(part.amount, unit)) == rounded(@peak.amount, unit) {
+    @has_nearest_parts(result, unit)
+  }
 
+  var parts = @parts_at_peak()
+  prove every part in parts { part.amount == @part_of(part.group) }
+  prove every group: Text {
+    @part_of(group) == 0 or any part in parts { part.group == group }
+  } by {
+    amount = @shares_by_group.get(group)?.total else 0
+    prove amount == 0 or parts.has(GroupPart { group, amount })
+  }
+
+  units.divide(edit parts, units.nearest(@peak.amount, unit), unit)
+  parts
+}
+
+// A share that borrows its names, and keeps the exact amount that sets its place in the list.
+type ShareRow { group: Str, owner: Str, exact: Amount, amount: Amount }
+
+ShareRow is Row {
+  spec fn who(self) -> (Str, Str) { (@group, @owner) }
+  fn figure(self) -> Amount { @amount }
+  fn set_figure(edit self, figure: Amount) { @amount = figure }
+}
+
+// Divides each part among its group's owners, and merges them in the exact list's order.
 fn Statement.shares_in_units(self, parts: [GroupPart], unit: Unit) -> List<Share> {
   proved require @has_parts_near(parts, unit)
-  claim result.sum(share => share.amount) == parts.sum(row => row.amount)
+  claim result.sum(share => share.amount) == parts.sum(part => part.amount)
   claim every group: Text { held_by(result, group) == part_in(parts, group) }
   claim @has_shares_near(result, unit)
-  claim every row in parts {
-    if @sum_of_nearest_shares(row.group, unit) == row.amount {
+  claim every part in parts {
+    if @sum_of_nearest_shares(part.group, unit) == part.amount {
       every share in result {
-        share.group != row.group
+        share.group != part.group
           or share.amount == rounded(@held_at_peak(share.group, share.owner), unit)
       }
     }
   }
 
-  var charges = List<Charge>()
+  var all = List<ShareRow>()
   for at, part in parts {
-    invariant charges.sum(charge => charge.figure) == parts[..at].sum(row => row.amount)
-    invariant every group: Text { charged_to(charges, group) == part_in(parts[..at], group) }
-    invariant charges.all_distinct(charge => (charge.group, charge.owner))
-    invariant every charge in charges {
-      any row in parts[..at] { @is_fair(charge, row, unit) }
+    invariant all.sum(row => row.amount) == parts[..at].sum(done => done.amount)
+    invariant every group: Text { charged_to(all, group) == part_in(parts[..at], group) }
+    invariant all.all_distinct(row => (row.group, row.owner))
+    invariant every row in all {
+      any done in parts[..at] { @is_share_of(done, row, unit) }
     }
 
-    invariant every row in parts[..at] { @charges_large_owners(charges, row.group, unit) }
+    invariant every done in parts[..at] { @has_large_owners(all, done.group, unit) }
 
-    charges.append(@divide(part, unit))
+    all.append(@shares_of_part(part, unit))
   }
 
-  charges.sort_by(charge => (-charge.exact, charge.group, charge.owner))
-  charges.map(charge => Share { group: charge.group, owner: charge.owner, amount: charge.figure })
+  all.sort_by(row => (-row.exact, row.group, row.owner))
+  all.map(row => Share { group: row.group, owner: row.owner, amount: row.amount })
 }
 
-// Divides a part's figure among the group's owners, and leaves out those who come to 0. A snapshot
-// has its owners in the exact list's order, which settles ties.
-fn Statement.divide(self, part: GroupPart, unit: Unit) -> List<Charge> {
+// Divides one part. A snapshot has its owners in the exact list's order, which settles ties.
+fn Statement.shares_of_part(self, part: GroupPart, unit: Unit) -> List<ShareRow> {
   proved require is_near(part.amount, @part_of(part.group), unit)
-  claim result.sum(charge => charge.figure) == part.amount
-  claim result.all_distinct(charge => charge.owner)
-  claim every charge in result { @is_fair(charge, part, unit) }
-  claim @charges_large_owners(result, part.group, unit)
+  claim result.sum(row => row.amount) == part.amount
+  claim result.all_distinct(row => row.owner)
+  claim every row in result { @is_share_of(part, row, unit) }
+  claim @has_large_owners(result, part.group, unit)
 
   shares = @shares_by_group.get(part.group) else return []
-  var figures = shares.by_owner.values()
-  units.apportion(edit figures, part.amount, unit)
-  var charges = List.filled_by(figures.size, at => Charge {
+  var rows = shares.by_owner.map((owner, exact) => ShareRow {
     group: part.group,
-    owner: shares.by_owner.key_at(at),
-    exact: shares.by_owner.value_at(at),
-    figure: figures[at],
+    owner,
+    exact,
+    amount: exact,
   })
 
-  charges.retain(charge => charge.figure > 0)
-  charges
-}
-
-fn Statement.parts_in_units(self, unit: Unit) -> List<GroupPart> {
-  claim result.sum(row => row.amount) == rounded(@peak.amount, unit)
-  claim @has_parts_near(result, unit)
-  claim if @parts_at_peak().sum(row => rounded(row.amount, unit)) == rounded(@peak.amount, unit) {
-    @has_nearest_parts(result, unit)
-  }
-
-  var rows = @parts_at_peak()
-  spec exact = rows
-  prove exact.all_distinct(row => row.group)
-  var figures = rows.map(row => row.amount)
-  units.apportion(edit figures, units.nearest(@peak.amount, unit), unit)
-  for at, figure in figures {
-    invariant rows.size == exact.size
-    invariant every i, row in rows {
-      row.group == exact[i].group and (i >= at or row.amount == figures[i])
-    }
-
-    rows[at].amount = figure
-  }
-
-  prove rows.map(row => row.amount) == figures
-  prove every row in exact { row.amount == @part_of(row.group) }
-  prove every group: Text {
-    @part_of(group) < unit or any row in rows { row.group == group and row.amount > 0 }
-  } by {
-    amount = @shares_by_group.get(group)?.total else 0
-    prove amount == 0 or exact.has(GroupPart { group, amount })
-  }
-
-  rows.retain(row => row.amount > 0)
+  prove rows.sum(row => rounded(row.figure(), unit)) == @sum_of_nearest_shares(part.group, unit)
+  units.divide(edit rows, part.amount, unit)
   rows
 }
 

@@ -10,11 +10,18 @@ import ./holding { Reading }
 import ./listing { Share }
 import ./peak { Amount, Peak, Step, When }
 import ./proofs/lists { each_is_listed_once }
+import ./rows { Row }
 import ./snapshot { Snapshot }
 import ./units { Unit, is_near, rounded }
 
 // What a group held when the shared total peaked.
 pub data GroupPart { group: Text, amount: Amount }
+
+pub GroupPart is Row {
+  spec fn who(self) -> (Str, Str) { (@group, "") }
+  fn figure(self) -> Amount { @amount }
+  fn set_figure(edit self, figure: Amount) { @amount = figure }
+}
 
 data OwnPeak { when: When, shares: Snapshot }
 

@@ -1,3 +1,5 @@
+import ./statement { GroupPart }
+
 const most = Int.max_value()
 
 test "the nearest figure takes a half up, whatever the sizes" {
@@ -7,9 +9,11 @@ test "the nearest figure takes a half up, whatever the sizes" {
   expect nearest(most / 2, most) == 0 and nearest(most / 2 + 1, most) == 1
 }
 
-fn in_thousands(take amounts: List<Amount>) -> List<Amount> {
-  apportion(edit amounts, nearest(amounts.sum(), 1000), 1000)
-  amounts
+// The total is the nearest figure, unless it's given.
+fn in_thousands(amounts: [Amount], total: Amount? = none) -> List<Amount> {
+  var rows = List.filled_by(amounts.size, at => GroupPart { group: "{at}", amount: amounts[at] })
+  apportion(edit rows, total else nearest(amounts.sum(), 1000), 1000)
+  rows.map(row => row.amount)
 }
 
 test "nearest figures that add up are kept" {
@@ -29,7 +33,5 @@ test "if they come to too much, the smallest remainders go down" {
 
 test "the total may be rounded away from its nearest figure" {
   (total, figures) = each((3, [1, 1, 1]), (4, [1, 2, 1]))
-  var amounts = [Amount(1000), 1200, 1100]
-  apportion(edit amounts, total, 1000)
-  expect amounts == figures
+  expect in_thousands([1000, 1200, 1100], total) == figures
 }

@@ -13,24 +13,24 @@ proof fn each_row_is_its_whole_part(rows: [GroupPart]) {
   if rows.size > 0 { each_row_is_its_whole_part(rows[..rows.size - 1]) }
 }
 
-spec fn charged_to(charges: [Charge], group: Str) -> Int {
-  charges.sum(charge => if charge.group == group { charge.figure } else { 0 })
+spec fn charged_to(rows: [ShareRow], group: Str) -> Int {
+  rows.sum(row => if row.group == group { row.amount } else { 0 })
 }
 
-// The charge is one of the part's. It's near its exact share, and the nearest if those add up.
-spec fn Statement.is_fair(self, charge: Charge, part: GroupPart, unit: Unit) -> Bool {
-  exact = @held_at_peak(charge.group, charge.owner)
-  charge.group == part.group
-    and charge.figure > 0
-    and is_near(charge.figure, exact, unit)
+// The row is an owner's in that part. It's near the exact share, and the nearest if those add up.
+spec fn Statement.is_share_of(self, part: GroupPart, row: ShareRow, unit: Unit) -> Bool {
+  exact = @held_at_peak(row.group, row.owner)
+  row.group == part.group
+    and row.amount > 0
+    and is_near(row.amount, exact, unit)
     and (@sum_of_nearest_shares(part.group, unit) != part.amount
-      or charge.figure == rounded(exact, unit))
+      or row.amount == rounded(exact, unit))
 }
 
-// Each of the group's owners who held a whole unit has a charge.
-spec fn Statement.charges_large_owners(self, charges: [Charge], group: Str, unit: Unit) -> Bool {
+// Each of the group's owners who held a whole unit has a row.
+spec fn Statement.has_large_owners(self, rows: [ShareRow], group: Str, unit: Unit) -> Bool {
   every owner: Text {
     @held_at_peak(group, owner) < unit
-      or any charge in charges { charge.group == group and charge.owner == owner }
+      or any row in rows { row.group == group and row.owner == owner }
   }
 }
