@@ -9,6 +9,7 @@ import ./listing { Listing, Share }
 import ./name { is_real }
 import ./owners as owning
 import ./peak { Step }
+import ./rows { given_to }
 
 pub fn of_all(groups: Groups, shared_peak: Step) -> List<Share> {
   spec reading = Reading.shared_peak(shared_peak)

@@ -8,14 +8,21 @@ part proofs/listing
 
 import ./name { Name, Spellings, is_real }
 import ./peak { Amount }
+import ./rows { Row }
 
 // What one owner held at a peak.
 pub data Share { group: Text, owner: Text, amount: Amount }
 
-// `group` is a position among the listing's groups.
-type Row { amount: Amount, group: Int, owner: Name }
+pub Share is Row {
+  spec fn who(self) -> (Str, Str) { (@group, @owner) }
+  fn figure(self) -> Amount { @amount }
+  fn set_figure(edit self, figure: Amount) { @amount = figure }
+}
 
-pub type Listing { groups: [Str], rows: List<Row>, spellings: Spellings }
+// `group` is a position among the listing's groups.
+type PackedRow { amount: Amount, group: Int, owner: Name }
+
+pub type Listing { groups: [Str], rows: List<PackedRow>, spellings: Spellings }
   claim can_spell(@rows, @groups, @spellings)
 
 // The groups have to be in order of name, and their shares have to be added in that order.
@@ -30,7 +37,7 @@ pub inline fn Listing.add_packed(edit self, group: Int, owner: Name, amount: Amo
   proved require @has_group(group) and owner.is_valid()
   claim @adds(old self, group, owner.spelling(), amount)
 
-  if amount > 0 { @rows.push(Row { amount, group, owner }) }
+  if amount > 0 { @rows.push(PackedRow { amount, group, owner }) }
 }
 
 pub inline fn Listing.add(edit self, group: Int, owner: Str, amount: Amount) {
@@ -40,7 +47,7 @@ pub inline fn Listing.add(edit self, group: Int, owner: Str, amount: Amount) {
   if amount == 0 { return }
   name = @spellings.add(owner)
   prove shares_of(@rows, @groups, @spellings) == shares_of(@rows, @groups, old @spellings)
-  @rows.push(Row { amount, group, owner: name })
+  @rows.push(PackedRow { amount, group, owner: name })
 }
 
 pub fn Listing.largest_first(take self) -> List<Share> {
@@ -72,7 +79,7 @@ pub fn Listing.largest_first(take self) -> List<Share> {
   shares
 }
 
-inline fn spell_out(rows: [Row], groups: [Str], take spellings: Spellings) -> List<Share> {
+inline fn spell_out(rows: [PackedRow], groups: [Str], take spellings: Spellings) -> List<Share> {
   proved require can_spell(rows, groups, spellings)
   claim result == shares_of(rows, groups, spellings)
 
@@ -95,7 +102,7 @@ inline fn spell_out(rows: [Row], groups: [Str], take spellings: Spellings) -> Li
 }
 
 // Returns where each run of rows with the same amount and group starts and ends, if it has several.
-fn ties_in(rows: [Row]) -> List<(Int, Int)> {
+fn ties_in(rows: [PackedRow]) -> List<(Int, Int)> {
   claim every (start, end) in result { 0 <= start <= end <= rows.size }
 
   var ties = List<(Int, Int)>(), start = 0

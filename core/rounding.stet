@@ -14,8 +14,12 @@ pub fn Statement.in_units(self, unit: Unit) -> InUnits {
   claim result.peak == rounded(@peak.amount, unit) and is_near(result.peak, @peak.amount, unit)
   claim result.shares.sum(share => share.amount) == result.peak
   claim result.parts.sum(row => row.amount) == result.peak
+
+  // A part is its owners' sum. Only the first form covers a group that has no row. The second
+  // follows from it, but by a lemma that an importer can't call.
   claim every group: Text { result.owners_total(group) == result.part_of(group) }
   claim every row in result.parts { result.owners_total(row.group) == row.amount }
+
   claim @has_shares_near(result.shares, unit) and @has_parts_near(result.parts, unit)
   claim if @parts_at_peak().sum(row => rounded(row.amount, unit)) == result.peak {
     @has_nearest_parts(result.parts, unit)
@@ -66,7 +70,7 @@ ShareRow is Row {
 fn Statement.shares_in_units(self, parts: [GroupPart], unit: Unit) -> List<Share> {
   proved require @has_parts_near(parts, unit)
   claim result.sum(share => share.amount) == parts.sum(part => part.amount)
-  claim every group: Text { held_by(result, group) == part_in(parts, group) }
+  claim every group: Text { given_to(result, group) == given_to(parts, group) }
   claim @has_shares_near(result, unit)
   claim every part in parts {
     if @sum_of_nearest_shares(part.group, unit) == part.amount {
@@ -80,7 +84,7 @@ fn Statement.shares_in_units(self, parts: [GroupPart], unit: Unit) -> List<Share
   var all = List<ShareRow>()
   for at, part in parts {
     invariant all.sum(row => row.amount) == parts[..at].sum(done => done.amount)
-    invariant every group: Text { charged_to(all, group) == part_in(parts[..at], group) }
+    invariant every group: Text { given_to(all, group) == given_to(parts[..at], group) }
     invariant all.all_distinct(row => (row.group, row.owner))
     invariant every row in all {
       any done in parts[..at] { @is_share_of(done, row, unit) }
@@ -117,14 +121,10 @@ fn Statement.shares_of_part(self, part: GroupPart, unit: Unit) -> List<ShareRow>
 }
 
 // What a bill by owner charges a group in all.
-pub spec fn InUnits.owners_total(self, group: Str) -> Int {
-  @shares.sum(share => if share.group == group { share.amount } else { 0 })
-}
+pub spec fn InUnits.owners_total(self, group: Str) -> Int { given_to(@shares, group) }
 
 // What a bill by group charges it, which is 0 if it has no row.
-pub spec fn InUnits.part_of(self, group: Str) -> Int {
-  @parts.sum(row => if row.group == group { row.amount } else { 0 })
-}
+pub spec fn InUnits.part_of(self, group: Str) -> Int { given_to(@parts, group) }
 
 // What a group's owners would come to if each had its nearest figure.
 pub spec fn Statement.sum_of_nearest_shares(self, group: Str, unit: Unit) -> Int {

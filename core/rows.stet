@@ -8,3 +8,8 @@ pub trait Row {
   figure(self) -> Amount
   set_figure(edit self, figure: Amount)
 }
+
+// What a list gives one group in all, which is 0 if it has no row for it.
+pub spec fn given_to<R: Row>(rows: [R], group: Str) -> Int {
+  rows.sum(row => if row.who().0 == group { row.figure() } else { 0 })
+}

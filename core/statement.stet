@@ -10,7 +10,7 @@ import ./holding { Reading }
 import ./listing { Share }
 import ./peak { Amount, Peak, Step, When }
 import ./proofs/lists { each_is_listed_once }
-import ./rows { Row }
+import ./rows { Row, given_to }
 import ./snapshot { Snapshot }
 import ./units { Unit, is_near, rounded }
 
@@ -184,9 +184,7 @@ pub fn Statement.shares_at_peak(self) -> List<Share> {
       == Int(share.amount > 0 and share.amount == @held_at_peak(share.group, share.owner))
   }
 
-  claim every group: Text {
-    result.sum(share => if share.group == group { share.amount } else { 0 }) == @part_of(group)
-  }
+  claim every group: Text { given_to(result, group) == @part_of(group) }
 
   var all = List<Share>()
   for group, shares in @shares_by_group {
@@ -198,7 +196,7 @@ pub fn Statement.shares_at_peak(self) -> List<Share> {
     }
 
     invariant every name: Text {
-      held_by(all, name) == if _rest.has(name) { 0 } else { @part_of(name) }
+      given_to(all, name) == if _rest.has(name) { 0 } else { @part_of(name) }
     }
 
     listed = shares.listed(group)

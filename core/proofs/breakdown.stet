@@ -30,7 +30,7 @@ proof fn all_add_up(shares: [Share], groups: Groups, shared_peak: Step) {
   claim shares.sum(share => share.amount) == groups.total_at_shared_peak(shared_peak)
 
   prove every name, members in groups.by_name {
-    amount_in(shares, name) == members.total_at_shared_peak(shared_peak)
+    given_to(shares, name) == members.total_at_shared_peak(shared_peak)
   } by {
     one_group_adds_up(
       shares.filter(share => share.group == name),
@@ -43,14 +43,10 @@ proof fn all_add_up(shares: [Share], groups: Groups, shared_peak: Step) {
   add_up_by_group(shares, groups.by_name)
 }
 
-spec fn amount_in(shares: [Share], group: Str) -> Int {
-  shares.filter(share => share.group == group).sum(share => share.amount)
-}
-
 proof fn add_up_by_group(shares: [Share], groups: Map<Text, Group>) {
   require every share in shares { groups.has(share.group) }
   claim shares.sum(share => share.amount)
-    == groups.entry_list().sum(entry => amount_in(shares, entry.key))
+    == groups.entry_list().sum(entry => given_to(shares, entry.key))
 
   if shares.last() is some(last) and groups.position(last.group) is some(at) {
     others = shares[..shares.size - 1]
@@ -58,8 +54,8 @@ proof fn add_up_by_group(shares: [Share], groups: Map<Text, Group>) {
     sum_differs_at(
       groups.entry_list(),
       at,
-      entry => amount_in(shares, entry.key),
-      entry => amount_in(others, entry.key),
+      entry => given_to(shares, entry.key),
+      entry => given_to(others, entry.key),
     )
   }
 }

@@ -2,19 +2,11 @@
 
 part of statement
 
-spec fn part_in(rows: [GroupPart], group: Str) -> Int {
-  rows.sum(row => if row.group == group { row.amount } else { 0 })
-}
-
 proof fn each_row_is_its_whole_part(rows: [GroupPart]) {
   require rows.all_distinct(row => row.group)
-  claim every row in rows { part_in(rows, row.group) == row.amount }
+  claim every row in rows { given_to(rows, row.group) == row.amount }
 
   if rows.size > 0 { each_row_is_its_whole_part(rows[..rows.size - 1]) }
-}
-
-spec fn charged_to(rows: [ShareRow], group: Str) -> Int {
-  rows.sum(row => if row.group == group { row.amount } else { 0 })
 }
 
 // The row is an owner's in that part. It's near the exact share, and the nearest if those add up.

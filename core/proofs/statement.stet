@@ -12,14 +12,10 @@ spec fn is_copy_of(members: Group, shares: Snapshot?, own: OwnPeak?, shared_peak
     }
 }
 
-spec fn held_by(shares: [Share], group: Str) -> Int {
-  shares.sum(share => if share.group == group { share.amount } else { 0 })
-}
-
 proof fn all_count_for_their_group(shares: [Share], group: Str) {
   require every share in shares { share.group == group }
   claim every name: Text {
-    held_by(shares, name) == if name == group { shares.sum(share => share.amount) } else { 0 }
+    given_to(shares, name) == if name == group { shares.sum(share => share.amount) } else { 0 }
   }
 }
 
