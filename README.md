@@ -304,7 +304,7 @@ about calls that return, and put no limit on time or memory.
 - That updates stay cheap with 100,000 owners or groups, even if their names are long or all have
   one hash, and every gain sets a record (tests/scale.tests). That catches an update which visits
   every owner, and not a small slowdown. The times above are measured by hand.
-- That `extend` stays cheap, however much has been joined (tests/scale.tests and test/year.sh).
+- That `extend` stays cheap, however much has been joined (tests/scale.tests and test/scale_extend.sh).
 - That memory doesn't grow as owners come and go, and that closing gives it back (tests/memory.tests).
   Those tests don't see a list's spare capacity, so real memory is measured by hand.
 - That `==` holds between a joined statement, an extended one and the long period's.
