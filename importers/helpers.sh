@@ -47,6 +47,29 @@ printed() {
   diff - "$work/printed"
 }
 
+# Prints a module as a user would write it, under `must not panic`. No file here can have that line
+# itself, since inside this project it would cover the whole package.
+never_panicking() {
+  echo "must not panic"
+  as_imported "$1"
+}
+
+# Ships importers/NAME.stet, which has to print importers/NAME.out. The modules that it imports from
+# never_panic/ go under `must not panic`, and a folder NAME/ is a layout that it has saved. Any
+# arguments after NAME are for `stet prove`.
+ships_importer() {
+  importer=$package/importers/$1
+  shift
+  rm -rf src/never_panic saved
+  for module in $(sed -n 's|^import \./\(never_panic/\)|\1|p' "$importer.stet"); do
+    mkdir -p src/never_panic
+    never_panicking "$package/importers/$module.stet" > "src/$module.stet"
+  done
+  if [ -d "$importer" ]; then cp -r "$importer" saved; fi
+  ships "$importer.stet" "$@"
+  printed < "$importer.out"
+}
+
 # Makes an empty package named meter, goes to its folder, and adds this one as README.md says.
 new_package() {
   cd "$work"

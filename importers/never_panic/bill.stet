@@ -1,5 +1,4 @@
-// Reads statements in larger units, for in_units.stet. The scripts put this under `must not panic`.
-// That line can't be here, since inside this project it would cover the whole package.
+// Reads statements in larger units, for unit_claims.stet.
 
 import whoheld { InUnits, NotAdjacent, Statement, Unit }
 

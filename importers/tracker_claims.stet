@@ -1,5 +1,6 @@
-// Claims for itself what the package claims of each call. A program only proves those of a
-// package's claims that it rests on, so this one makes it prove all that a user could rely on.
+// Claims for itself what the package claims of a tracker's updates and reports. A program only
+// proves those of a package's claims that it rests on, so this one, period_claims.stet and
+// unit_claims.stet between them make it prove all that a user could rely on.
 
 must only panic explicitly
 

@@ -5,17 +5,20 @@ set -eu
 . importers/helpers.sh
 
 calls_that_never_panic > "$work/allowed"
-{ echo "must not panic"; module_calling < "$work/allowed"; } > "$work/reads.stet"
-program_running ./reads > "$work/in_a_program.stet"
+module_calling < "$work/allowed" > "$work/calls.stet"
+program_running ./calls > "$work/in_a_program.stet"
 program_running local/meter > "$work/in_a_package.stet"
 
 new_program
-as_imported "$work/reads.stet" > src/reads.stet
+ships_importer tracker_reads
+rm -r src/never_panic
+
+never_panicking "$work/calls.stet" > src/calls.stet
 ships "$work/in_a_program.stet"
-rm src/reads.stet
+mv src/calls.stet "$work/never_panics.stet"
 
 new_package
-publishes "$work/reads.stet"
+publishes "$work/never_panics.stet"
 cd "$work/program"
 passes stet add "$work/meter" local/meter
 ships "$work/in_a_package.stet"

@@ -6,7 +6,6 @@ set -eu
 
 new_program
 passes stet prove deps --fresh
-ships "$package/importers/every_claim.stet" --fresh
-ships "$package/importers/every_period_claim.stet" --fresh
-{ echo "must not panic"; as_imported "$package/importers/bill.stet"; } > src/bill.stet
-ships "$package/importers/in_units.stet" --fresh
+ships_importer tracker_claims --fresh
+ships_importer period_claims --fresh
+ships_importer unit_claims --fresh

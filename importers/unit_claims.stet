@@ -1,7 +1,7 @@
 // Rests on what the package claims of larger units, and reads them under `must not panic` too.
 
 import whoheld { InUnits, Statement, Tracker }
-import ./bill
+import ./never_panic/bill
 
 fn in_thousands(statement: Statement) -> InUnits {
   claim result.peak == (statement.peak.amount + 500) / 1000

@@ -1,4 +1,5 @@
-// Does what every_claim.stet does, for closing a period and for each call on a statement.
+// Claims for itself what the package claims of closing a period, and of a statement's exact
+// reports, `join` and `extend`.
 
 must only panic explicitly
 

@@ -6,8 +6,8 @@ set -eu
 calls_that_never_panic > "$work/allowed"
 new_program
 while read -r call; do
-  { echo "must not panic"; echo "$call" | module_calling; } > "$work/reads.stet"
-  as_imported "$work/reads.stet" > src/reads.stet
-  program_running ./reads > "$work/${call%%(*}.stet"
+  echo "$call" | module_calling > "$work/calls.stet"
+  never_panicking "$work/calls.stet" > src/calls.stet
+  program_running ./calls > "$work/${call%%(*}.stet"
   ships "$work/${call%%(*}.stet"
 done < "$work/allowed"

@@ -1,4 +1,4 @@
-// Uses every call in README.md's first table.
+// Makes each of a tracker's updates and reads each of its reports, without closing a period.
 
 import whoheld { Tracker }
 

@@ -1,16 +1,0 @@
-#!/bin/sh
-# A program can rest on anything that the package claims of periods and statements.
-set -eu
-. importers/helpers.sh
-
-new_program
-ships "$package/importers/every_period_claim.stet"
-printed <<'END'
-cache held 20
-backup held 15
-cache held 30
-web's part was 20
-jobs's part was 15
-2 groups saved 10
-refused: the first statement ends at step 3, but the second starts at step 0
-END
