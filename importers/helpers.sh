@@ -18,6 +18,7 @@ passes() {
 # package's folder and its name, it adds that one instead.
 new_program() {
   cd "$work"
+  rm -rf program
   passes stet new program tool
   cd program
   rm -r src/* test/*
@@ -25,9 +26,9 @@ new_program() {
 }
 
 # Prints a file as a user would write it. The programs in this project write `import whoheld`, so
-# that they're checked along with it.
+# that they're checked along with it, and `import ./meter` for the package that's built on it.
 as_imported() {
-  sed 's|^import whoheld|import local/whoheld|' "$1"
+  sed 's|^import whoheld|import local/whoheld|; s|^import \./meter|import local/meter|' "$1"
 }
 
 # Proves and releases the program in a file, and runs it, with its output in $work/printed. Any
@@ -132,8 +133,9 @@ calls_that_never_panic() {
     "$work/any"
 }
 
-# Prints a program that calls `run` in a module that was made by `module_calling`, given its path.
-# It has to update its tracker, since `must not panic` accepts more in a program that never does.
+# Prints a program that calls `run` in a module that was made by `module_calling`, given its path,
+# and then prints an expression, which is the total by default. It has to update its tracker, since
+# `must not panic` accepts more in a program that never does.
 program_running() {
   cat <<END
 import whoheld { Tracker }
@@ -146,6 +148,28 @@ fn main() {
   tracker.apply([:gain("jobs", "backup", 50)])
   var statement = tracker.close_period()
   calling.run(edit tracker, edit statement, tracker.statement_so_far())
+  Console.print("{${2:-tracker.total}}")
 }
 END
+}
+
+# Publishes a meter that makes every call under a `must` line. Given a file, it has that file's
+# functions too.
+publishes_every_call() {
+  calls > "$work/all"
+  {
+    echo "must only panic explicitly"
+    module_calling < "$work/all"
+    if [ $# -gt 0 ]; then grep -v '^import' "$1"; fi
+  } > "$work/every_call.stet"
+  new_package
+  publishes "$work/every_call.stet"
+}
+
+# Ships a new program that adds both packages and runs meter. Any argument is what it then prints.
+ships_with_meter() {
+  program_running local/meter "$@" > "$work/with_meter.stet"
+  new_program
+  passes stet add "$work/meter" local/meter
+  ships "$work/with_meter.stet"
 }

@@ -6,19 +6,16 @@ set -eu
 
 calls_that_never_panic > "$work/allowed"
 module_calling < "$work/allowed" > "$work/calls.stet"
-program_running ./calls > "$work/in_a_program.stet"
-program_running local/meter > "$work/in_a_package.stet"
+never_panicking "$work/calls.stet" > "$work/never_panics.stet"
+program_running ./never_panics > "$work/in_a_program.stet"
+
+new_program
+cp "$work/never_panics.stet" src/
+ships "$work/in_a_program.stet"
 
 new_program
 ships_importer tracker_reads
-rm -r src/never_panic
-
-never_panicking "$work/calls.stet" > src/calls.stet
-ships "$work/in_a_program.stet"
-mv src/calls.stet "$work/never_panics.stet"
 
 new_package
 publishes "$work/never_panics.stet"
-cd "$work/program"
-passes stet add "$work/meter" local/meter
-ships "$work/in_a_package.stet"
+ships_with_meter
