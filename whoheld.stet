@@ -9,10 +9,11 @@ pub module
 
 part proofs/whoheld
 
-import ./core/batch { Nets, net_in, net_of_all, net_of_owner, sum_of_nets }
+import ./core/batch { net_of_all, net_of_owner }
 import ./core/breakdown
+import ./core/by_nets
 import ./core/carry
-import ./core/groups as grouping { Groups }
+import ./core/groups { Groups }
 import ./core/in_order
 import ./core/listing
 import ./core/owners
@@ -146,8 +147,11 @@ pub simd fn Tracker.apply(edit self, changes: [Change], time: Moment? = none) fa
   }
 
   now = When { step: @next_step(), time }
+
+  // Making the changes in order is much faster, but gives up if one fails on the way, as a release
+  // does ahead of the gain that pays for it. Only the batch's nets can tell whether to refuse it.
   total = in_order.apply(edit @groups, changes, @total, now, @peak.when.step)
-    else apply_nets(edit @groups, changes, @total, now, @peak.when.step)
+    else by_nets.apply(edit @groups, changes, @total, now, @peak.when.step)
   @step = now.step
   @total = total
   @peak.observe(@total, now)
@@ -170,60 +174,6 @@ pub fn Tracker.close_period(edit self, time: Moment? = none) -> Statement {
   @peak = Peak { amount: @total, when: now }
   proof claims_hold_after_close(@groups, old @groups, now)
   closed
-}
-
-inline fn Tracker.next_step(self) -> Step {
-  Step.of(@step + 1) else panic("a tracker can count at most 2^56 updates")
-}
-
-// Judges a batch by what each owner gains in all, and makes it unless it's refused. Returns the
-// total.
-fn apply_nets(
-  edit groups: Groups,
-  changes: [Change],
-  total: Amount,
-  now: When,
-  shared_peak: Step,
-) -> Amount fails Refusal {
-  proved require groups.is_settled(now.step, shared_peak) and total == groups.total()
-  claim if succeeds {
-    result == groups.total()
-      and groups.differs_by_batch(old groups, changes)
-      and groups.follows(old groups, now, shared_peak)
-      and groups.only_adds_holders(old groups)
-  }
-
-  claim if fails refusal {
-    identical(groups, old groups) and explains(refusal, groups, changes)
-  }
-
-  plan = batch.nets_by_group(changes)
-  if first_shortfall(groups, plan) is some(shortfall) { fail :not_held(shortfall) }
-  proof grouping.groups_end_within_total(groups, plan)
-  new_total = Amount.of(total + batch.total_net(changes)) else fail :total_too_large
-  groups.change_all(plan, now, shared_peak)
-  new_total
-}
-
-fn first_shortfall(groups: Groups, plan: Map<Text, Nets>) -> Shortfall? {
-  proved require every group: Text, owner: Text {
-    i128.min_value() < net_in(plan, group, owner) <= i128.max_value() - Int.max_value()
-  }
-
-  claim if result is some(Shortfall { group, owner, short_by }) {
-    short_by > 0 and groups.held(group, owner) + net_in(plan, group, owner) == -short_by
-  } else {
-    groups.covers(plan)
-  }
-
-  for group, nets in plan {
-    for owner, net in nets {
-      left = (groups.get(group)?.held(owner) else 0) + net
-      if left < 0 { return Shortfall { group, owner, short_by: -left } }
-    }
-  }
-
-  none
 }
 
 // What an owner holds now. Here and below, a name that has held nothing in the period reads as 0.
@@ -318,6 +268,13 @@ pub fn Tracker.statement_so_far(self) -> Statement {
 
   statements.of(@groups, @peak, @period_start, When { step: @step })
 }
+
+inline fn Tracker.next_step(self) -> Step {
+  Step.of(@step + 1) else panic("a tracker can count at most 2^56 updates")
+}
+
+// The rest of this file defines the terms that the claims above use. An importer's claims can use
+// them too, and none of them is ever run.
 
 // The statement has the tracker's peaks, and the same shares of each.
 pub spec fn Tracker.is_reported_by(self, statement: Statement) -> Bool {

@@ -5,9 +5,8 @@ part proofs/groups
 
 import ./batch { Change, Nets, net_in, net_of_all, net_of_owner, sum_of_nets }
 import ./group as grouping { Group }
-import ./holding { Holding, Reading }
+import ./holding { Holding }
 import ./name as naming { Name, names_spell_their_texts }
-import ./owners as owning
 import ./peak { Amount, Step, When }
 import ./proofs/maps { is_edit_at }
 import ./shortcuts { Shortcuts }

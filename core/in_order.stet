@@ -1,6 +1,7 @@
 // The fast way to make a batch. Nearly every batch can be made one change after another, with no
 // owner short and no total too large on the way. That needs no map of its owners, and only one
-// visit to each. If it turns out not to work, the changes so far are undone.
+// visit to each. If it turns out not to work, the changes so far are undone, and the batch is left
+// to by_nets.stet.
 
 part proofs/in_order
 

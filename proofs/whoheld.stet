@@ -2,17 +2,6 @@
 
 part of whoheld
 
-spec fn explains(refusal: Refusal, groups: Groups, changes: [Change]) -> Bool {
-  match refusal {
-    :not_held(Shortfall { group, owner, short_by }) =>
-      short_by > 0 and groups.held(group, owner) + net_of_owner(changes, group, owner) == -short_by
-    :total_too_large => groups.total() + net_of_all(changes) > Int.max_value()
-      and every group: Text, owner: Text {
-        groups.held(group, owner) + net_of_owner(changes, group, owner) >= 0
-      }
-  }
-}
-
 // All that a Tracker claims of its groups still holds after an update, whether or not it's a
 // record.
 proof fn claims_hold_after_update(groups: Groups, peak: Peak, before: Tracker, now: When) {
