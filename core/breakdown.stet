@@ -16,10 +16,10 @@ pub fn of_all(groups: Groups, shared_peak: Step) -> List<Share> {
   claim lists_all(result, groups, reading)
   claim result.sum(share => share.amount) == groups.total_at_shared_peak(shared_peak)
 
-  in_order = sorted_by_name(groups)
-  names = in_order.map(((name, _)) => name)
+  sorted_groups = sorted_by_name(groups)
+  names = sorted_groups.map(((name, _)) => name)
   var listing = Listing(names)
-  for at, (_, members) in in_order {
+  for at, (_, members) in sorted_groups {
     invariant listing.group_names() == names
     invariant every share: Share {
       is_done = names[..at].has(share.group)

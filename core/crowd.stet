@@ -197,7 +197,7 @@ fn Crowd.rebuild(edit self, steps: Steps) {
     proof packs_its_spelling(name)
 
     // A change of nothing moves the holding into the new table's range of steps.
-    moved = holding.after(holding.held, steps)
+    moved = holding.changed_to(holding.held, steps)
     if not rebuilt.insert(name, moved) { @others[name.text()] = moved }
   }
 

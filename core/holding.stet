@@ -44,7 +44,7 @@ pub inline fn Holding.is_idle(self, steps: Steps) -> Bool {
 }
 
 // Returns the holding once the owner's amount has changed.
-pub inline fn Holding.after(self, held: Amount, steps: Steps) -> Holding {
+pub inline fn Holding.changed_to(self, held: Amount, steps: Steps) -> Holding {
   claim result.held == held and result.changed == steps.now
   claim if steps.now > steps.shared_peak {
     result.at_shared_peak(steps.shared_peak) == @at_shared_peak(steps.shared_peak)
@@ -74,7 +74,7 @@ pub inline fn Holding.change(edit self, net: Int, steps: Steps) -> Holding? {
   }
 
   held = try Amount.of(@held + net)
-  replace(edit self, @after(held, steps))
+  replace(edit self, @changed_to(held, steps))
 }
 
 // Both peaks were before the update.

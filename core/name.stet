@@ -37,11 +37,11 @@ pub inline fn Name.hash(self) -> u64 {
 }
 
 // Keys are in the same order as the texts' bytes.
-pub inline fn Name.sort_key(self) -> (u64, u64) { (in_order(@low), in_order(@high)) }
+pub inline fn Name.sort_key(self) -> (u64, u64) { (sortable(@low), sortable(@high)) }
 
 // Makes each byte one more than it was in the text, which wraps the padding around to 0, and puts
 // the first byte highest.
-inline fn in_order(word: u64) -> u64 {
+inline fn sortable(word: u64) -> u64 {
   ones: u64 = 0x0101_0101_0101_0101
   (((~word & (0x7f * ones)) + ones) ^ (~word & (0x80 * ones))).swap_bytes()
 }

@@ -104,7 +104,7 @@ fn Owners.add_to_one(edit self, owner: Str, amount: Int, steps: Steps) {
   :one(name, holding) = self else never
   proof names_spell_their_texts()
   proof packs_its_spelling(name)
-  arrival = Holding {}.after(amount, steps)
+  arrival = Holding {}.changed_to(amount, steps)
   if holding.is_idle(steps) and naming.fits(owner) {
     self = :one(Name(owner), arrival)
     return
@@ -112,7 +112,7 @@ fn Owners.add_to_one(edit self, owner: Str, amount: Int, steps: Steps) {
 
   var crowd = Crowd()
   if not holding.is_idle(steps) {
-    crowd.add(name.text(), holding.after(holding.held, steps), steps)
+    crowd.add(name.text(), holding.changed_to(holding.held, steps), steps)
   }
 
   crowd.add(owner, arrival, steps)

@@ -95,7 +95,8 @@ inline fn home_of(hash: u64, buckets: Size) -> Int {
   Int.wrap(hash.mul_high(u64(buckets)))
 }
 
-inline fn Table.after(self, bucket: Int) -> Int {
+// A search that reaches the last bucket goes on from the first.
+inline fn Table.next_bucket(self, bucket: Int) -> Int {
   if bucket + 1 < @tags.size { bucket + 1 } else { 0 }
 }
 
@@ -160,7 +161,7 @@ pub fn Table.find(self, name: Name) -> Place? {
     }
 
     if tags[marks] & mark_of(hash) == 0 { break }
-    bucket = @after(bucket)
+    bucket = @next_bucket(bucket)
   }
 
   none
@@ -206,7 +207,7 @@ pub inline fn Table.change(
   before = @get(place)
   held = try u32.of(before.held + net)
   changed = try u32.of(steps.now - @first_step)
-  after = before.after(held, steps)
+  after = before.changed_to(held, steps)
   edit slot = @slots[place.bucket * lanes + place.lane]
   slot.held = held
   slot.changed = changed
@@ -287,7 +288,7 @@ pub inline fn Table.insert(edit self, name: Name, holding: Holding) -> Bool {
 
     @tags[bucket][marks] |= mark_of(hash)
     proof after_marking(old @tags, @tags, @slots)
-    bucket = @after(bucket)
+    bucket = @next_bucket(bucket)
   }
 
   proof after_marking(old @tags, @tags, @slots)
