@@ -31,10 +31,8 @@ pub fn nets_by_group(changes: [Change]) -> Map<Text, Nets> {
       net_in(groups, group, owner) == net_of_owner(changes[..at], group, owner)
     }
 
-    match change {
-      :gain(group, owner, amount) => add(edit groups, group, owner, amount)
-      :release(group, owner, amount) => add(edit groups, group, owner, -amount)
-    }
+    (group, owner, net) = change.parts()
+    add(edit groups, group, owner, net)
   }
 
   groups

@@ -42,6 +42,8 @@ fn restarted(members: Group, start: When) -> Group {
       carried.amount(name, :now) == if _rest.has(name) { 0 } else { held.held(name) }
     }
 
+    // A gain saves the owner's share of an earlier peak. A new group has none in any, and step 0 is
+    // always earlier. The new period's peak is at this very step, so it reads what's now held.
     carried.gain(owner, amount, start.step, shared_peak: 0)
   }
 

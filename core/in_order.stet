@@ -64,6 +64,9 @@ pub inline fn apply(
 
     proof waiting_only_adds(waiting)
     (group, owner, net) = change.parts()
+
+    // An overflow reads as -1, so that one test catches a total that's too large or below 0.
+    // Testing for each apart takes more instructions.
     running = Amount.of(running.checked_add(net) else -1) else {
       undo(edit groups, changes[..at], log, proof_only(trail))
       return none
