@@ -4,6 +4,8 @@
 // takes constant time (amortized), even if it sets a new record.
 //
 // The peaks are those of the open period. Closing it returns its statement, and starts the next.
+//
+// core/README.md maps the code behind these calls.
 
 pub module
 

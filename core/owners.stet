@@ -1,5 +1,5 @@
 // The holdings of a group's owners. A group with one owner, as when owners' own peaks are being
-// compared, needs no table.
+// compared, needs no table. README.md, in this folder, says when to use each way of changing one.
 
 part proofs/owners
 
