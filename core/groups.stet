@@ -8,7 +8,7 @@ import ./group as grouping { Group }
 import ./holding { Holding }
 import ./name as naming { Name, names_spell_their_texts }
 import ./peak { Amount, Step, When }
-import ./proofs/maps { is_edit_at }
+import ./proofs/maps { figure_in, is_edit_at, sum_of_named }
 import ./shortcuts { Shortcuts }
 
 // An importer's `must not panic` can't use a type's claims. So what keeps `get` in range is a

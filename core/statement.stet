@@ -10,6 +10,7 @@ import ./holding { Reading }
 import ./listing { Share }
 import ./peak { Amount, Peak, Step, When }
 import ./proofs/lists { each_is_listed_once }
+import ./proofs/maps { figure_in, sum_of_named }
 import ./rows { Row, given_to }
 import ./snapshot { Snapshot }
 import ./units { Unit, is_near, rounded }

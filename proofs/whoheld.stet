@@ -23,15 +23,7 @@ proof fn claims_hold_after_update(groups: Groups, peak: Peak, before: Tracker, n
     groups.by_name.has(group) == (groups.group(group).peak.amount > 0)
   }
 
-  prove every group: Text {
-    groups.group(group).total_at_shared_peak(now.step) == groups.group(group).total
-  } by {
-    owners.sums_at_latest_step(groups.group(group).owners, now.step)
-  }
-
-  prove every _, members in groups.by_name {
-    members.total_at_shared_peak(now.step) == members.total
-  }
+  parts_at_latest_step(groups, now.step)
 }
 
 // At the start of a period, everyone's shares are what they hold, which a close doesn't change.
@@ -49,15 +41,21 @@ proof fn claims_hold_after_close(groups: Groups, before: Groups, start: When) {
     owners.one_is_within_sum(before.group(group).owners, owner, :now)
   }
 
-  prove every group: Text {
-    groups.group(group).total_at_shared_peak(start.step) == groups.group(group).total
+  parts_at_latest_step(groups, start.step)
+}
+
+// If the shared peak is at the latest step, each group's part of it is what the group holds now.
+proof fn parts_at_latest_step(groups: Groups, step: Step) {
+  require every group: Text { groups.group(group).is_older_than(step + 1) }
+  claim every group: Text {
+    groups.group(group).total_at_shared_peak(step) == groups.group(group).total
   } by {
-    owners.sums_at_latest_step(groups.group(group).owners, start.step)
+    owners.sums_at_latest_step(groups.group(group).owners, step)
   }
 
-  prove every _, members in groups.by_name {
-    members.total_at_shared_peak(start.step) == members.total
-  }
+  claim groups.total_at_shared_peak(step) == groups.total()
+
+  prove every _, members in groups.by_name { members.total_at_shared_peak(step) == members.total }
 }
 
 // A group's total depends only on what its owners hold, and not on how they came to hold it.

@@ -41,18 +41,12 @@ pub proof fn groups_end_within_total(groups: Groups, plan: Map<Text, Nets>) {
   }
 
   entries = plan.entry_list()
-  sum_of_named_groups(groups.by_name, plan.keys())
+  sum_of_named(groups.by_name, plan.keys(), members => members.total)
   prove entries.sum(entry => total_in(groups.by_name, entry.key)) <= groups.total()
   ends = entries.sum(entry => total_in(groups.by_name, entry.key) + entry.value.values().sum())
   prove 0 <= ends <= total
 }
 
-spec fn total_in(groups: Map<Text, Group>, name: Str) -> Int { groups.get(name)?.total else 0 }
-
-proof fn sum_of_named_groups(groups: Map<Text, Group>, names: [Text]) {
-  require names.all_distinct(name => name)
-  claim names.sum(name => total_in(groups, name))
-    == groups.entry_list().sum(entry => if names.has(entry.key) { entry.value.total } else { 0 })
-
-  if names.size > 0 { sum_of_named_groups(groups, names[..names.size - 1]) }
+spec fn total_in(groups: Map<Text, Group>, name: Str) -> Int {
+  figure_in(groups, name, members => members.total)
 }

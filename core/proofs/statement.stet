@@ -22,20 +22,11 @@ proof fn all_count_for_their_group(shares: [Share], group: Str) {
 proof fn parts_are_within_own_peaks(statement: Statement) {
   claim statement.peak.amount <= statement.sum_of_group_peaks()
 
-  sum_of_named_peaks(statement.own_peaks, statement.shares_by_group.keys())
+  sum_of_named(statement.own_peaks, statement.shares_by_group.keys(), own => own.shares.total)
   prove statement.peak.amount
     <= statement.shares_by_group.entry_list().sum(entry => peak_in(statement.own_peaks, entry.key))
 }
 
 spec fn peak_in(peaks: Map<Text, OwnPeak>, name: Str) -> Int {
-  peaks.get(name)?.shares.total else 0
-}
-
-proof fn sum_of_named_peaks(peaks: Map<Text, OwnPeak>, names: [Text]) {
-  require names.all_distinct(name => name)
-  claim names.sum(name => peak_in(peaks, name))
-    == peaks.entry_list()
-      .sum(entry => if names.has(entry.key) { entry.value.shares.total } else { 0 })
-
-  if names.size > 0 { sum_of_named_peaks(peaks, names[..names.size - 1]) }
+  figure_in(peaks, name, own => own.shares.total)
 }
