@@ -1,3 +1,5 @@
+import ./tests/text { shares_text }
+
 test "a new tracker has a peak of nothing, at step 0" {
   tracker = Tracker()
   expect tracker.peak == Peak { amount: 0, when: When { step: 0, time: none } }
@@ -143,8 +145,7 @@ test "a breakdown goes by size and then by name, and leaves out those who held n
     :gain("web", "c", 7),
   ])
   tracker.release("web", "c", 7)
-  expect tracker.shares_at_peak().map(share => "{share.group}/{share.owner}={share.amount}")
-    == ["web/c=7", "jobs/z=2", "web/a=2", "web/b=2"]
+  expect shares_text(tracker.shares_at_peak()) == "web/c 7, jobs/z 2, web/a 2, web/b 2"
   expect tracker.shares_at_group_peak("web") == [Share { group: "web", owner: "gone", amount: 12 }]
 }
 
@@ -196,8 +197,12 @@ test "equal shares go by bytes, whatever the names' lengths and however they're 
     for owner in reverse owners { tracker.gain(group, owner, amount) }
   }
 
-  expect tracker.shares_at_peak().map(share => "{share.group}/{share.owner}")
-    == ["a group with a long name", "web"].flat_map(group => owners.map(owner => "{group}/{owner}"))
+  expect tracker.shares_at_peak()
+    == ["a group with a long name", "web"].flat_map(group => owners.map(owner => Share {
+      group,
+      owner,
+      amount,
+    }))
 }
 
 test "a refusal names the first listed owner who is short, in the first listed group that has any" {
@@ -268,10 +273,6 @@ fn web_at_late_step(step: Step) -> Tracker {
   tracker
 }
 
-fn listed(shares: [Share]) -> List<Text> {
-  shares.map(share => "{share.owner.first_bytes(3)}={share.amount}")
-}
-
 test "a batch is made after more steps than fit in 32 bits" {
   late = any_late_step()
   var tracker = web_at_late_step(late)
@@ -283,7 +284,8 @@ test "a batch is made after more steps than fit in 32 bits" {
   expect tracker.step == late + 1 and tracker.total == 44 and tracker.held("web", "bo") == 7
   expect tracker.peak == Peak { amount: 50, when: When { step: 5 } }
   expect tracker.shares_at_peak() == at_first
-  expect listed(tracker.shares_at_group_peak("web")) == ["an =10", "ann=10", "bo=10", "cy=10"]
+  expect shares_text(tracker.shares_at_group_peak("web"))
+    == "web/an owner with a long name 10, web/ann 10, web/bo 10, web/cy 10"
 
   // This has only gains, so it's made in order. It sets both records, which the next one leaves.
   tracker.apply([:gain("web", "ann", 20), :gain("web", "eve", 1), :gain("web", "bo", 1)])
@@ -325,5 +327,6 @@ test "a period is closed after more steps than fit in 32 bits" {
 
   tracker.release("web", "bo", 10)
   expect tracker.total == 36 and tracker.peak == Peak { amount: 46, when: When { step: late + 1 } }
-  expect listed(tracker.shares_at_group_peak("web")) == ["an =10", "bo=10", "cy=10", "ann=6"]
+  expect shares_text(tracker.shares_at_group_peak("web"))
+    == "web/an owner with a long name 10, web/bo 10, web/cy 10, web/ann 6"
 }

@@ -1,4 +1,4 @@
-fn steps(now: Int, peak: Int) -> Steps { Steps { now, shared_peak: peak, group_peak: peak } }
+import ./steps { steps }
 
 test "an owner who outgrows 32 bits leaves the table, and keeps its shares" {
   var owners = Crowd()

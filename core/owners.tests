@@ -1,4 +1,4 @@
-fn steps(now: Int, peak: Int) -> Steps { Steps { now, shared_peak: peak, group_peak: peak } }
+import ./steps { steps }
 
 test "an only owner is replaced if it's idle, and otherwise joined" {
   var owners = Owners()

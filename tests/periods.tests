@@ -1,23 +1,17 @@
 // Statements, closing and joining, as a user sees them.
 
 import whoheld { GroupPeak, NotAdjacent, Peak, Share, Shortfall, Statement, Tracker, When }
+import ./text { parts_text, shares_text }
 
 fn at(step: Int, seconds: Int? = none) -> When {
   When { step, time: seconds.map(n => Moment.from_seconds(n)) }
-}
-
-fn listed(shares: [Share]) -> Text {
-  shares.map(share => "{share.owner} {share.amount}").join(", ")
-}
-
-fn parts(statement: Statement) -> Text {
-  statement.parts_at_peak().map(row => "{row.group} {row.amount}").join(", ")
 }
 
 fn group_peaks(statement: Statement) -> List<(Text, Int, When)> {
   statement.group_peaks().map(row => (row.group, Int(row.peak.amount), row.peak.when))
 }
 
+// The total peaks at 105 at step 3. Then jobs leaves, as web reaches its own peak of 95.
 fn first_day() -> Tracker {
   var tracker = Tracker()
   tracker.gain("web", "cache", 30)
@@ -56,21 +50,23 @@ test "the parts go by size and then by name, and leave out a group that had none
   for group in ["web", "jobs", "mail"] { tracker.gain(group, "x", 4) }
   tracker.gain("mail", "y", 1)
   statement = tracker.statement_so_far()
-  expect parts(statement) == "mail 5, jobs 4, web 4"
+  expect parts_text(statement.parts_at_peak()) == "mail 5, jobs 4, web 4"
   expect group_peaks(statement)
     == [("gone", 9, at(1)), ("mail", 5, at(6)), ("jobs", 4, at(4)), ("web", 4, at(3))]
-  expect listed(statement.shares_at_group_peak("gone")) == "x 9"
+  expect shares_text(statement.shares_at_group_peak("gone")) == "gone/x 9"
 }
 
-// These run one tracker through its periods, and return it with the statements so far.
-fn after_a() -> (Tracker, Statement) {
+// Closes that day at step 5 and 100 s, and returns the tracker with its statement.
+fn one_day_closed() -> (Tracker, Statement) {
   var tracker = first_day()
-  a = tracker.close_period(Moment.from_seconds(100))
-  (tracker, a)
+  day1 = tracker.close_period(Moment.from_seconds(100))
+  (tracker, day1)
 }
 
-fn after_b() -> (Tracker, Statement, Statement) {
-  var (tracker, a) = after_a()
+// On the second day, db arrives and the total ties the first day's peak. It's closed at step 9 and
+// 200 s. Returns the tracker with both statements.
+fn two_days_closed() -> (Tracker, Statement, Statement) {
+  var (tracker, day1) = one_day_closed()
   tracker.release("web", "cache", 60)
   tracker.gain("db", "index", 60)
   expect tracker.peak == Peak { amount: 95, when: at(5, 100) }  // That's a tie.
@@ -81,40 +77,40 @@ fn after_b() -> (Tracker, Statement, Statement) {
     short_by: 1,
   })
 
-  b = tracker.close_period(Moment.from_seconds(200))
-  (tracker, a, b)
+  day2 = tracker.close_period(Moment.from_seconds(200))
+  (tracker, day1, day2)
 }
 
 test "closing returns the period's statement, which later periods leave as it was" {
-  a = each(after_a().1, after_b().1)
-  expect a.start == at(0) and a.end == at(5, 100)
-  expect a.peak == Peak { amount: 105, when: at(3) }
-  expect listed(a.shares_at_peak()) == "backup 50, cache 30, api 25"
-  expect parts(a) == "web 55, jobs 50"
-  expect group_peaks(a) == [("web", 95, at(4)), ("jobs", 50, at(3))]
-  expect listed(a.shares_at_group_peak("web")) == "cache 70, api 25"
-  expect a.saved_by_sharing() == 40
+  day1 = each(one_day_closed().1, two_days_closed().1)
+  expect day1.start == at(0) and day1.end == at(5, 100)
+  expect day1.peak == Peak { amount: 105, when: at(3) }
+  expect shares_text(day1.shares_at_peak()) == "jobs/backup 50, web/cache 30, web/api 25"
+  expect parts_text(day1.parts_at_peak()) == "web 55, jobs 50"
+  expect group_peaks(day1) == [("web", 95, at(4)), ("jobs", 50, at(3))]
+  expect shares_text(day1.shares_at_group_peak("web")) == "web/cache 70, web/api 25"
+  expect day1.saved_by_sharing() == 40
 }
 
 test "the next period starts with what's held, and a group that holds nothing reads as unused" {
-  (tracker, _) = after_a()
+  (tracker, _) = one_day_closed()
   peak = Peak { amount: 95, when: at(5, 100) }
   expect tracker.step == 5 and tracker.period_start == at(5, 100) and tracker.total == 95
   expect tracker.peak == peak and tracker.group_peaks() == [GroupPeak { group: "web", peak }]
-  expect listed(tracker.shares_at_peak()) == "cache 70, api 25"
-  expect listed(tracker.shares_at_group_peak("web")) == "cache 70, api 25"
+  expect shares_text(tracker.shares_at_peak()) == "web/cache 70, web/api 25"
+  expect shares_text(tracker.shares_at_group_peak("web")) == "web/cache 70, web/api 25"
   expect tracker.group_peak("jobs") == Peak {} and tracker.held_at_peak("jobs", "backup") == 0
   expect tracker.saved_by_sharing() == 0
 }
 
 test "a later period's statement counts what was carried in" {
-  (_, _, b) = after_b()
-  expect b.start == at(5, 100) and b.end == at(9, 200)
-  expect b.peak == Peak { amount: 105, when: at(8) }
-  expect listed(b.shares_at_peak()) == "index 70, api 25, cache 10"
-  expect parts(b) == "db 70, web 35"
-  expect group_peaks(b) == [("web", 95, at(5, 100)), ("db", 70, at(8))]
-  expect b.saved_by_sharing() == 60
+  (_, _, day2) = two_days_closed()
+  expect day2.start == at(5, 100) and day2.end == at(9, 200)
+  expect day2.peak == Peak { amount: 105, when: at(8) }
+  expect shares_text(day2.shares_at_peak()) == "db/index 70, web/api 25, web/cache 10"
+  expect parts_text(day2.parts_at_peak()) == "db 70, web 35"
+  expect group_peaks(day2) == [("web", 95, at(5, 100)), ("db", 70, at(8))]
+  expect day2.saved_by_sharing() == 60
 }
 
 test "the largest total is carried into the next period, and still can't be added to" {
@@ -127,32 +123,32 @@ test "the largest total is carried into the next period, and still can't be adde
 }
 
 test "joined periods whose peaks tie keep the first one's" {
-  (_, a, b) = after_b()
-  both = a.join(b)
+  (_, day1, day2) = two_days_closed()
+  both = day1.join(day2)
   expect both.start == at(0) and both.end == at(9, 200)
-  expect both.peak == a.peak and both.shares_at_peak() == a.shares_at_peak()
-  expect both.parts_at_peak() == a.parts_at_peak()
+  expect both.peak == day1.peak and both.shares_at_peak() == day1.shares_at_peak()
+  expect both.parts_at_peak() == day1.parts_at_peak()
   expect group_peaks(both) == [("web", 95, at(4)), ("db", 70, at(8)), ("jobs", 50, at(3))]
   expect both.saved_by_sharing() == 110
 }
 
 test "a join is refused unless the second starts where the first ends" {
-  (_, a, b) = after_b()
-  expect b.join(a) fails NotAdjacent { first_ends: 9, second_starts: 0 }
-  expect a.join(a) fails NotAdjacent { first_ends: 5, second_starts: 0 }
+  (_, day1, day2) = two_days_closed()
+  expect day2.join(day1) fails NotAdjacent { first_ends: 9, second_starts: 0 }
+  expect day1.join(day1) fails NotAdjacent { first_ends: 5, second_starts: 0 }
   expect "{NotAdjacent { first_ends: 9, second_starts: 0 }}"
     == "the first statement ends at step 9, but the second starts at step 0"
 }
 
 test "extending a statement gives a join's answer or its refusal, and leaves a kept one alone" {
-  (_, a, b) = after_b()
-  var running = copy a
-  running.extend(b)
-  expect running == a.join(b) and a == after_a().1
+  (_, day1, day2) = two_days_closed()
+  var running = copy day1
+  running.extend(day2)
+  expect running == day1.join(day2) and day1 == one_day_closed().1
 
-  expect running.extend(a) fails NotAdjacent { first_ends: 9, second_starts: 0 }
+  expect running.extend(day1) fails NotAdjacent { first_ends: 9, second_starts: 0 }
   expect running.extend(running) fails NotAdjacent { first_ends: 9, second_starts: 0 }
-  expect running == a.join(b)
+  expect running == day1.join(day2)
 }
 
 test "a statement so far can't be extended past the close of its period, but the closed one can" {
@@ -181,29 +177,29 @@ test "a statement with no steps can be extended by a copy of itself, and stays a
 }
 
 test "the open period joins the closed ones, bracketed either way" {
-  var (tracker, a, b) = after_b()
+  var (tracker, day1, day2) = two_days_closed()
   tracker.release("db", "index", 70)
   tracker.gain("jobs", "backup", 80)
-  c = tracker.statement_so_far()
+  day3 = tracker.statement_so_far()
   expect tracker.step == 11
 
-  all = each(a.join(b).join(c), a.join(b.join(c)))
+  all = each(day1.join(day2).join(day3), day1.join(day2.join(day3)))
   expect all.start == at(0) and all.end == at(11)
   expect all.peak == Peak { amount: 115, when: at(11) }
-  expect listed(all.shares_at_peak()) == "backup 80, api 25, cache 10"
-  expect parts(all) == "jobs 80, web 35"
+  expect shares_text(all.shares_at_peak()) == "jobs/backup 80, web/api 25, web/cache 10"
+  expect parts_text(all.parts_at_peak()) == "jobs 80, web 35"
   expect group_peaks(all) == [("web", 95, at(4)), ("jobs", 80, at(11)), ("db", 70, at(8))]
   expect all.saved_by_sharing() == 130
-  expect a.join(c) fails NotAdjacent { first_ends: 5, second_starts: 9 }
+  expect day1.join(day3) fails NotAdjacent { first_ends: 5, second_starts: 9 }
 }
 
 test "a statement that's taken just after a close has no steps, and joins on either side" {
-  (tracker, a) = after_a()
-  (_, _, b) = after_b()
+  (tracker, day1) = one_day_closed()
+  (_, _, day2) = two_days_closed()
   instant = tracker.statement_so_far()
   expect instant.start == at(5, 100) and instant.end == at(5)
-  expect a.join(instant).end == at(5) and a.join(instant).group_peaks() == a.group_peaks()
-  expect instant.join(b) == b and a.join(instant).join(b) == a.join(b)
+  expect day1.join(instant).end == at(5) and day1.join(instant).group_peaks() == day1.group_peaks()
+  expect instant.join(day2) == day2 and day1.join(instant).join(day2) == day1.join(day2)
 }
 
 test "a period in which nothing is held has a peak of 0 at its start" {
