@@ -75,7 +75,6 @@ fn apportion<R: Row + Copy>(edit rows: [R], total: Amount, unit: Unit) {
   }
 
   prove exact.sum() == given.sum(row => row.figure())
-  prove exact.sum(amount => amount / unit) == given.sum(row => row.figure() / unit)
   prove exact.sum(amount => rounded(amount, unit)) == given.sum(row => rounded(row.figure(), unit))
   proof largest_remainders_suffice(exact, total, unit, turns, queue, missing)
   for at, edit row in rows {

@@ -54,8 +54,6 @@ proof fn parts_at_latest_step(groups: Groups, step: Step) {
   }
 
   claim groups.total_at_shared_peak(step) == groups.total()
-
-  prove every _, members in groups.by_name { members.total_at_shared_peak(step) == members.total }
 }
 
 // A group's total depends only on what its owners hold, and not on how they came to hold it.

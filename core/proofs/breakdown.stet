@@ -51,6 +51,8 @@ proof fn add_up_by_group(shares: [Share], groups: Map<Text, Group>) {
   if shares.last() is some(last) and groups.position(last.group) is some(at) {
     others = shares[..shares.size - 1]
     add_up_by_group(others, groups)
+
+    // The last share only adds to its own group.
     sum_differs_at(
       groups.entry_list(),
       at,
